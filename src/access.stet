@@ -5,7 +5,9 @@ import json { Json }
 import keys
 import sql { Row }
 import server/auth
-import server/http { SignedIn }
+import server/db { Tx }
+import server/http { SignedIn, Staff }
+import server/row
 import server/tables
 
 // ## Callers
@@ -46,3 +48,15 @@ Accounts is tables.OfMember {
 }
 
 pub fn own_account(user: SignedIn<Text>) -> sql.Rows<Accounts> { Accounts.readable(user.owner()) }
+
+pub fn accounts_for_admin(admin: Staff<Text>) -> sql.Writable<Accounts, sql.Everyone> {
+  Accounts.whole().for_staff(admin)
+}
+
+// Anyone may sign up, so the role is fixed here. Returns the new account's id.
+pub fn add_applicant(edit tx: Tx, name: Str, token_hash: [u8; 32]) -> Int {
+  row.required(tx.execute_one<Int>("""
+    insert into {Accounts.whole().shared()} (name, role, token_hash)
+    values ({name}, {Role.applicant}, {token_hash}) returning id
+    """))
+}
