@@ -1,0 +1,133 @@
+// Turns jobs into months of experience in a skill.
+import json { Json }
+import ./history { Job, MonthNumber, month_number }
+import ./skill { Skill }
+
+// A month at 35% is 0.35 exactly, so nothing is rounded, and one percent of a month is one unit.
+pub type Months = Decimal(2)
+
+pub type Percent = Int where 1 <= it <= 99
+
+// Another skill, whose months earn partial credit.
+pub data Related is Json { skill: Skill, percent: Percent }
+
+type Worth = Int where 0 <= it <= 100
+
+// ## What experience is
+
+// The percent of a month that a job earns.
+spec fn job_worth(job: Job, skill: Skill, related: [Related]) -> Int {
+  claim 0 <= result <= 100
+  claim (result == 100) == job.skills.has(skill)
+  claim every other in related {
+    if job.skills.has(other.skill) { result >= other.percent }
+  }
+
+  claim result == 0
+    or result == 100
+    or any other in related { job.skills.has(other.skill) and result == other.percent }
+
+  if job.skills.has(skill) { return 100 }
+  last = related.last() else return 0
+  rest = job_worth(job, skill, related[..related.size - 1])
+  if job.skills.has(last.skill) { max(rest, last.percent) } else { rest }
+}
+
+// A month earns what its best job does. The others add nothing.
+spec fn month_worth(jobs: [Job], skill: Skill, related: [Related], month: Int) -> Int {
+  claim 0 <= result <= 100
+  claim every job in jobs {
+    if job.is_held_in(month) { result >= job_worth(job, skill, related) }
+  }
+
+  claim result == 0 or any job in jobs {
+    job.is_held_in(month) and result == job_worth(job, skill, related)
+  }
+
+  last = jobs.last() else return 0
+  rest = month_worth(jobs[..jobs.size - 1], skill, related, month)
+  if last.is_held_in(month) { max(rest, job_worth(last, skill, related)) } else { rest }
+}
+
+// The hundredths of a month that are earned from the month `from` until just before `until`.
+pub spec fn earned(jobs: [Job], skill: Skill, related: [Related], from: Int, until: Int) -> Int {
+  range_list(from, until).sum(month => month_worth(jobs, skill, related, month))
+}
+
+// ## Working it out
+
+// A job's months, and what each earns. It saves comparing skills' names again for every month.
+data Stint { first: MonthNumber, last: MonthNumber?, worth: Worth }
+
+fn Stint.covers(self, month: Int) -> Bool { @first <= month <= (@last else month) }
+
+fn stint_of(job: Job, skill: Skill, related: [Related]) -> Stint {
+  claim result.worth == job_worth(job, skill, related)
+  claim every month: Int { result.covers(month) == job.is_held_in(month) }
+
+  var worth: Worth = if job.skills.has(skill) { 100 } else { 0 }
+  for other in related {
+    if other.percent > worth and job.skills.has(other.skill) { worth = other.percent }
+  }
+
+  Stint { first: month_number(job.start), last: job.end.map(end => month_number(end)), worth }
+}
+
+fn best_worth(stints: [Stint], month: Int) -> Worth {
+  claim every stint in stints {
+    if stint.covers(month) { result >= stint.worth }
+  }
+
+  claim result == 0 or any stint in stints { stint.covers(month) and result == stint.worth }
+
+  var best: Worth = 0
+  for stint in stints {
+    if stint.covers(month) { best = max(best, stint.worth) }
+  }
+
+  best
+}
+
+// The experience in a skill from the month `from` until just before `until`.
+pub fn months_in(jobs: [Job], skill: Skill, related: [Related], from: Size, until: Size) -> Months {
+  claim result.units == earned(jobs, skill, related, from, until)
+
+  stints = jobs.map(job => stint_of(job, skill, related)).filter(stint => stint.worth > 0)
+  var total = 0
+  for month in from..until {
+    invariant total == earned(jobs, skill, related, from, month)
+
+    total += best_worth(stints, month)
+  }
+
+  Months.units(total)
+}
+
+// ## What must never happen
+
+// Nobody has more experience than there were calendar months in which they held a job.
+pub proof fn no_month_counts_twice(
+  jobs: [Job],
+  skill: Skill,
+  related: [Related],
+  from: Int,
+  until: Int,
+) {
+  claim 0
+    <= earned(jobs, skill, related, from, until)
+    <= 100 * range_list(from, until).count(month => jobs.any(job => job.is_held_in(month)))
+}
+
+// Listing more jobs never costs anything. As it holds both ways round, neither the order of the
+// jobs nor listing one twice makes a difference.
+pub proof fn more_jobs_never_hurt(
+  jobs: [Job],
+  more: [Job],
+  skill: Skill,
+  related: [Related],
+  from: Int,
+  until: Int,
+) {
+  require every job in jobs { more.has(job) }
+  claim earned(jobs, skill, related, from, until) <= earned(more, skill, related, from, until)
+}
