@@ -1,6 +1,7 @@
 // Who is calling, and which rows they may reach. A statement takes each table from one of these
 // functions, and the library adds the owner's condition, so a handler can't forget it.
 
+import error
 import json { Json }
 import keys
 import sql { Row }
@@ -8,7 +9,9 @@ import server/auth
 import server/db { Tx }
 import server/http { SignedIn, Staff }
 import server/row
+import server/row_ids
 import server/tables
+import server/verbs { NoDatabase }
 
 // ## Callers
 
@@ -38,6 +41,22 @@ pub fn sign_in(request: http.SignInRequest, admin_token: keys.Key) -> auth.SignI
   })
 }
 
+// The roles aren't ranks, so each kind of caller is a type that only its own check can make.
+fn refuse_unless(user: SignedIn<Text>, roles: [Role]) {
+  if not roles.any(role => Int(role) == user.role) { fail error.forbidden() }
+}
+
+pub check Applicant { user: SignedIn<Text> }
+
+pub Applicant is verbs.Caller<Text> {
+  checks = ["applicant"]
+
+  fn admit(take by: SignedIn<Text>, _given: (), edit _tx: NoDatabase) -> Applicant {
+    refuse_unless(by, [:applicant])
+    Applicant { user: by }
+  }
+}
+
 // ## Accounts
 
 pub type Accounts {}
@@ -59,4 +78,22 @@ pub fn add_applicant(edit tx: Tx, name: Str, token_hash: [u8; 32]) -> Int {
     insert into {Accounts.whole().shared()} (name, role, token_hash)
     values ({name}, {Role.applicant}, {token_hash}) returning id
     """))
+}
+
+// ## Jobs
+
+pub type Jobs {}
+
+Jobs is tables.OfMember {
+  name = "job"
+  member_column = "applicant_id"
+}
+
+pub Jobs is row_ids.Table {
+  Key = Int
+  fn column() -> row_ids.Column { Jobs.whole().ids_in("id") }
+}
+
+pub fn own_jobs(applicant: Applicant) -> sql.Writable<Jobs> {
+  Jobs.writable(applicant.user.owner())
 }

@@ -22,5 +22,19 @@ pub Migrations is db.Schema {
         insert into account (name, role) values ('admin', 'admin')
         """,
     ),
+    db.step(
+      "create_job",
+      """
+        create table job (
+          id bigserial primary key,
+          applicant_id bigint not null references account,
+          employer text not null,
+          title text not null,
+          start_month text not null,  -- as in 2024-03
+          end_month text check (end_month >= start_month),
+          skills text[] not null);
+        create index job_by_applicant on job (applicant_id, start_month, id)
+        """,
+    ),
   ]
 }

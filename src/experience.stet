@@ -1,6 +1,6 @@
 // Turns jobs into months of experience in a skill.
 import json { Json }
-import ./history { Job, MonthNumber, month_number }
+import ./history { Job, MonthNumber, earliest_month, month_number }
 import ./skill { Skill }
 
 // A month at 35% is 0.35 exactly, so nothing is rounded, and one percent of a month is one unit.
@@ -101,6 +101,21 @@ pub fn months_in(jobs: [Job], skill: Skill, related: [Related], from: Size, unti
   }
 
   Months.units(total)
+}
+
+pub data SkillTotal is Json { skill: Skill, months: Months }
+
+// Each skill of a work history, with its months up to and including `through`. The most come first.
+pub fn totals(jobs: [Job], through: MonthNumber) -> List<SkillTotal> {
+  var skills = Set<Skill>()
+  for job in jobs { skills.extend(job.skills) }
+
+  skills
+    .map(skill => SkillTotal {
+      skill,
+      months: months_in(jobs, skill, [], earliest_month, through + 1),
+    })
+    .sorted_by(total => (-total.months.units, total.skill.text()))
 }
 
 // ## What must never happen

@@ -1,5 +1,6 @@
 // The jobs of a work history, and the calendar months that they cover.
 import json { Json }
+import sql { Row }
 import time { YearMonth }
 import ./label { Label }
 import ./skill { Skill }
@@ -29,6 +30,13 @@ pub data Job { employer: Label, title: Label, start: Start, end: YearMonth? = no
   where month_number(end else start) >= month_number(start), "can't end before it starts"
 
 pub Job is Json
+
+pub Job is Row {
+  start as "start_month"
+  end as "end_month"
+}
+
+pub fn Job.is_dated_after(self, month: YearMonth) -> Bool { (@end else @start) > month }
 
 pub spec fn Job.is_held_in(self, month: Int) -> Bool {
   month_number(@start) <= month and if @end is some(end) { month <= month_number(end) }

@@ -2,9 +2,11 @@
 // clock starts on 2027-03-01.
 import json
 import keys { FakeKeys }
+import tasks
 import server/db { Schema }
 import server/scenarios { TestClient, anonymous, as_user }
 import server/test_db
+import ./samples
 
 with scenarios
 
@@ -73,5 +75,84 @@ test "a new token ends the last one" {
     expect ann.get("/me").status() == 401
     expect with_token("ann", token).get("/me").text_at("name") == "ann"
     expect admin().post("/accounts/99/token", "").status() == 404
+  })
+}
+
+// ## Work histories
+
+fn job_json(start: Str, end: Str, skills: Str) -> Text {
+  json.encode(samples.job(start, end, skills))
+}
+
+fn add_job(applicant: TestClient, start: Str, end: Str, skills: Str) -> Int {
+  applicant.post("/jobs", job_json(start, end, skills)).int_at("id")
+}
+
+test "an applicant's months are totaled for each skill, as their jobs change" {
+  with_server(() => {
+    ann = sign_up("ann")
+    expect ann.get("/experience").body == `{"as_of":"2027-03","skills":[]}`
+
+    first = add_job(ann, "2025-01", "2025-12", "Go SQL")
+    second = add_job(ann, "2025-07", "", "sql")
+    expect ann.get("/experience").json_at("skills")
+      == `[{"skill":"sql","months":27.00},{"skill":"go","months":12.00}]`
+
+    expect ann.put("/jobs/{first}", job_json("2025-01", "2025-03", "sql")).status() == 200
+    expect ann.get("/experience").json_at("skills") == `[{"skill":"sql","months":24.00}]`
+
+    expect ann.delete("/jobs/{second}").status() == 204
+    expect ann.get("/jobs").json_at("items")
+      == `[{"id":1,"employer":"Acme","title":"Engineer","start":"2025-01","end":"2025-03","skills":["sql"]}]`
+  })
+}
+
+test "a job with impossible dates or no skills is refused" {
+  with_server(() => {
+    ann = sign_up("ann")
+    id = add_job(ann, "2027-03", "2027-03", "go")
+    for fields in [
+      `"start":"2025-02","end":"2025-01","skills":["go"]`,
+      `"start":"2027-04","skills":["go"]`,
+      `"start":"2025-01","end":"2027-04","skills":["go"]`,
+      `"start":"1939-12","skills":["go"]`,
+      `"start":"2025-13","skills":["go"]`,
+      `"start":"2025-01","skills":[]`,
+      `"start":"2025-01","skills":[" "]`,
+    ] {
+      body = `{"employer":"Acme","title":"Engineer",` + fields + "}"
+      expect ann.post("/jobs", body).status() == 400
+      expect ann.put("/jobs/{id}", body).status() == 400
+    }
+  })
+}
+
+test "nobody else reaches an applicant's jobs" {
+  with_server(() => {
+    (ann, bo) = (sign_up("ann"), sign_up("bo"))
+    id = add_job(ann, "2025-01", "", "go")
+    expect bo.get("/jobs").int_at("items.size") == 0
+    expect bo.get("/experience").int_at("skills.size") == 0
+    expect bo.put("/jobs/{id}", job_json("2025-01", "", "c")).status() == 404
+    expect bo.delete("/jobs/{id}").status() == 404
+    expect add_account("rita", "recruiter").get("/jobs").status() == 403
+  })
+}
+
+test "jobs that are added at once can't overfill a history" {
+  with_server(() => {
+    ann = sign_up("ann")
+    for _ in 0..99 { _ = add_job(ann, "2025-01", "", "go") }
+    statuses = tasks.map_index(3, _ => ann.post("/jobs", job_json("2025-01", "", "c")).status())
+    expect statuses.sorted() == [201, 409, 409]
+  })
+}
+
+test "a retry doesn't add a job twice, even if a reply is lost" {
+  with_server(() => {
+    ann = sign_up("ann").with_header("idempotency-key", "k")
+    _ = simulate(only: [:lost_reply], () => ann.post("/jobs", job_json("2025-01", "", "go")))
+    expect ann.post("/jobs", job_json("2025-01", "", "go")).status() == 201
+    expect ann.get("/jobs").int_at("items.size") == 1
   })
 }
