@@ -57,6 +57,17 @@ pub Applicant is verbs.Caller<Text> {
   }
 }
 
+pub check Manager { user: SignedIn<Text> }
+
+pub Manager is verbs.Caller<Text> {
+  checks = ["manager"]
+
+  fn admit(take by: SignedIn<Text>, _given: (), edit _tx: NoDatabase) -> Manager {
+    refuse_unless(by, [:manager])
+    Manager { user: by }
+  }
+}
+
 // ## Accounts
 
 pub type Accounts {}
@@ -96,4 +107,26 @@ pub Jobs is row_ids.Table {
 
 pub fn own_jobs(applicant: Applicant) -> sql.Writable<Jobs> {
   Jobs.writable(applicant.user.owner())
+}
+
+// ## Openings
+
+pub type Openings {}
+
+Openings is tables.OfMember {
+  name = "opening"
+  member_column = "manager_id"
+  fixed = ["as_of", "criteria"]  // Saved assessments were worked out from these.
+}
+
+pub Openings is row_ids.Table {
+  Key = Int
+  fn column() -> row_ids.Column { Openings.whole().ids_in("id") }
+}
+
+// Anyone who's signed in may read any opening.
+pub fn openings() -> sql.Rows<Openings> { Openings.whole().shared().read_only() }
+
+pub fn own_openings(manager: Manager) -> sql.Writable<Openings> {
+  Openings.writable(manager.user.owner())
 }

@@ -36,5 +36,18 @@ pub Migrations is db.Schema {
         create index job_by_applicant on job (applicant_id, start_month, id)
         """,
     ),
+    db.step(
+      "create_opening",
+      """
+        create table opening (
+          id bigserial primary key,
+          manager_id bigint not null references account,
+          title text not null,
+          is_open boolean not null default true,
+          as_of text not null,  -- as in 2024-03
+          criteria jsonb not null);
+        create index opening_by_manager on opening (manager_id, id)
+        """,
+    ),
   ]
 }

@@ -18,6 +18,9 @@ pub proof fn months_are_numbered_in_order(a: YearMonth, b: YearMonth) {
   }
 }
 
+// In UTC.
+pub fn this_month() -> YearMonth { time.date(Clock.now()).year_month() }
+
 // An earlier year is a slip, such as 0202 for 2020, that would earn centuries of experience.
 const earliest_year = 1940
 pub const earliest_month: MonthNumber = earliest_year * 12

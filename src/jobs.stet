@@ -32,7 +32,7 @@ fn list_jobs(applicant: Applicant) -> JobList {
 }
 
 fn refuse_future_dates(job: Job) {
-  if job.is_dated_after(time.date(Clock.now()).year_month()) {
+  if job.is_dated_after(history.this_month()) {
     fail error.bad_request("a job's dates can't be in the future", code: "future_date")
   }
 }
@@ -70,6 +70,6 @@ data Experience is Json { as_of: time.YearMonth, skills: List<SkillTotal> }
 
 fn show_experience(applicant: Applicant, request: http.Request) -> Experience {
   jobs = db.all<Job>("select * from {access.own_jobs(applicant)}")
-  as_of = time.date(Clock.now()).year_month()
+  as_of = history.this_month()
   Experience { as_of, skills: request.compute(() => experience.totals(jobs, month_number(as_of))) }
 }

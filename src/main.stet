@@ -12,10 +12,12 @@ import ./access { Role }
 import ./accounts
 import ./database
 import ./jobs
+import ./openings
 
 fn add_routes(edit router: http.Router<Text>) {
   accounts.add_routes(edit router)
   jobs.add_routes(edit router)
+  openings.add_routes(edit router)
   router.health("/healthz", () => true)
 }
 

@@ -4,7 +4,7 @@ import json
 import keys { FakeKeys }
 import tasks
 import server/db { Schema }
-import server/scenarios { TestClient, anonymous, as_user }
+import server/scenarios { Reply, TestClient, anonymous, as_user }
 import server/test_db
 import ./samples
 
@@ -154,5 +154,55 @@ test "a retry doesn't add a job twice, even if a reply is lost" {
     _ = simulate(only: [:lost_reply], () => ann.post("/jobs", job_json("2025-01", "", "go")))
     expect ann.post("/jobs", job_json("2025-01", "", "go")).status() == 201
     expect ann.get("/jobs").int_at("items.size") == 1
+  })
+}
+
+// ## Openings
+
+// 24 months of Go from 2022-04 on, with half credit for Rust, and 12 of SQL at any time.
+const backend_criteria: Str = """
+  \{"required": [
+    \{"skill": "Go", "months": 24, "within_months": 60, "related": [\{"skill": "Rust", "percent": 50}]},
+    \{"skill": "SQL", "months": 12}],
+  "preferred": [\{"skill": "Docker", "months": 12, "weight": 2}]}
+  """
+
+fn post_opening(manager: TestClient, criteria: Str = backend_criteria) -> Reply {
+  manager.post("/openings", `{"title":"Backend engineer","criteria":` + criteria + "}")
+}
+
+test "a manager posts an opening, which anyone who's signed in can read" {
+  with_server(() => {
+    posted = post_opening(add_account("max", "manager"))
+    expect posted.status() == 201 and posted.text_at("as_of") == "2027-03"
+    expect posted.text_at("criteria.required.0.related.0.skill") == "rust"
+    expect posted.int_at("criteria.near_miss_percent") == 75
+
+    path = "/openings/{posted.int_at("id")}"
+    expect sign_up("ann").get(path).body == posted.body
+    expect anonymous().get(path).status() == 401
+  })
+}
+
+test "only a manager posts an opening, and only with sound criteria" {
+  with_server(() => {
+    expect post_opening(sign_up("ann")).status() == 403
+    expect post_opening(add_account("rita", "recruiter")).status() == 403
+
+    impossible = `{"required":[{"skill":"go","months":13,"within_months":12}]}`
+    refused = post_opening(add_account("max", "manager"), impossible)
+    expect refused.status() == 400 and refused.contains("more months than within_months")
+  })
+}
+
+test "only its own manager closes an opening" {
+  with_server(() => {
+    (max, mia) = (add_account("max", "manager"), add_account("mia", "manager"))
+    id = post_opening(max).int_at("id")
+    expect mia.post("/openings/{id}/close", "").status() == 404
+    expect mia.get("/openings?is_open=true").int_at("items.size") == 1
+    expect max.post("/openings/{id}/close", "").status() == 204
+    expect mia.get("/openings?is_open=true").int_at("items.size") == 0
+    expect mia.get("/openings").int_at("items.size") == 1
   })
 }

@@ -1,0 +1,36 @@
+// What a hiring manager asks of an opening's applicants.
+import format { Flat }
+import json { Json }
+import ./experience { Percent, Related }
+import ./skill { Skill }
+
+pub type MonthCount = Int where 1 <= it <= 1200, "must be 1 to 1200"
+pub type RelatedSkills = List<Related> where it.size <= 20, "can't have more than 20 skills"
+
+// So many months of a skill. With `within_months`, only that many of the latest months count.
+pub data Need {
+  skill: Skill,
+  months: MonthCount,
+  within_months: MonthCount? = none,
+  related: RelatedSkills = [],
+}
+  where months <= (within_months else months), "can't need more months than within_months",
+    are_distinct([skill] + related.map(other => other.skill)), "can't name a skill twice"
+
+pub type Weight = Int where 1 <= it <= 100
+
+// Meeting the need earns `weight` points, and meeting part of it earns that part of them.
+pub data Preference { need: Flat<Need>, weight: Weight = 1 }
+
+pub type Required = List<Need> where 1 <= it.size <= 30, "must have 1 to 30 skills"
+pub type Preferred = List<Preference> where it.size <= 30, "can't have more than 30 skills"
+
+// A skill may be in both lists, as when 24 months are required and 60 are preferred. Twice in one
+// list, its months would count twice in the ranking.
+pub data Criteria { required: Required, preferred: Preferred = [], near_miss_percent: Percent = 75 }
+  where are_distinct(required.map(need => need.skill)), "can't require a skill twice",
+    are_distinct(preferred.map(each => each.need.value.skill)), "can't prefer a skill twice"
+
+pub Criteria is Json { is_saved = true }
+
+fn are_distinct(skills: [Skill]) -> Bool { Set.of(skills).size == skills.size }

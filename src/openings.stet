@@ -1,0 +1,61 @@
+// The routes for openings. An opening's criteria never change once it's posted, so that all of its
+// applicants are measured alike.
+import error
+import json { AsText, Json }
+import sql { Row }
+import server/db { Page, Tx }
+import server/http { Created, SignedIn }
+import server/owned
+import server/row
+import server/row_ids { Id }
+import server/verbs { Verbs }
+import ./access { Manager, Openings }
+import ./criteria { Criteria }
+import ./history { Start }
+import ./label { Label }
+
+pub fn add_routes(edit router: http.Router<Text>) {
+  router.read("GET /openings", list_openings)
+  router.read("GET /openings/:id", show_opening)
+  router.change("POST /openings", post_opening)
+  router.change("POST /openings/:id/close", close_opening)
+}
+
+// Experience is counted up to and including `as_of`, the month in which the opening was posted.
+pub data Opening is Json, Row {
+  id: Id<Openings>,
+  manager_id: Int,
+  title: Text,
+  is_open: Bool,
+  as_of: Start,
+  criteria: AsText<Criteria>,
+}
+
+Opening is row_ids.Searchable { skip criteria }
+
+data Summary is Json, Row { id: Int, manager_id: Int, title: Text, is_open: Bool, as_of: Start }
+data Filter is http.Query { is_open: Bool? = none }
+
+fn list_openings(_: SignedIn<Text>, filter: Filter, paging: owned.Wanted<100>) -> Page<Summary> {
+  var rows = access.openings()
+  if filter.is_open is some(is_open) { rows = rows.where("is_open = {is_open}") }
+  db.page<Summary>(rows, "id desc", paging.page())
+}
+
+fn show_opening(_: SignedIn<Text>, id: Int) -> Opening {
+  error.found(db.one<Opening>("select * from {access.openings()} where id = {id}"))
+}
+
+data NewOpening is Json { title: Label, criteria: Criteria }
+
+fn post_opening(manager: Manager, edit tx: Tx, new: NewOpening) -> Created<Opening> {
+  Created(row.required(tx.execute_one<Opening>("""
+    insert into {access.own_openings(manager)} (title, as_of, criteria)
+    values ({new.title}, {history.this_month()}, {AsText(new.criteria)}) returning *
+    """)))
+}
+
+// Another manager's opening gets 404.
+fn close_opening(manager: Manager, edit tx: Tx, id: Int) {
+  tx.must_change("update {access.own_openings(manager)} set is_open = false where id = {id}")
+}
