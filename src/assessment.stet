@@ -1,0 +1,157 @@
+// Measures a work history against an opening's criteria.
+import json { Json }
+import sql { Row }
+import ./criteria { Criteria, MonthCount, Need, Preference }
+import ./experience { Months, earned, months_in }
+import ./history { Job, Start, earliest_month, month_number }
+import ./skill { Skill }
+
+pub type Verdict = qualified | near_miss | unqualified
+pub Verdict is Row
+
+pub type Points = Decimal(2)
+
+// How a work history compares with one need.
+pub data Finding {
+  skill: Skill,
+  months_needed: MonthCount,
+  within_months: MonthCount?,
+  months_credited: Months,
+  months_from_related: Months,  // The part of `months_credited` that related skills earned.
+  months_too_old: Months,       // What would also have been credited, if it had been recent enough.
+  months_short: Months,
+}
+
+pub data Assessment {
+  verdict: Verdict,
+  lacks: List<Finding>,  // Those of `required` that fall short.
+  required: List<Finding>,
+  preferred: List<Finding>,
+  preferred_score: Points,
+  required_months: Months,
+  months_short: Months,
+}
+
+pub Assessment is Json { is_saved = true }
+
+// ## The rules, in hundredths of a month
+
+// Whether a month is recent enough. A window of 1 holds only `as_of` itself.
+spec fn is_recent(need: Need, as_of: Start, month: Int) -> Bool {
+  if need.within_months is some(window) { month_number(as_of) - month < window }
+}
+
+// The first month that counts toward a need.
+fn window_start(need: Need, as_of: Start) -> Size {
+  claim every month in earliest_month..=month_number(as_of) {
+    (month >= result) == is_recent(need, as_of, month)
+  }
+
+  window = need.within_months else return earliest_month
+  month_number(as_of) + 1 - window
+}
+
+spec fn credit(jobs: [Job], need: Need, as_of: Start) -> Int {
+  earned(jobs, need.skill, need.related, window_start(need, as_of), month_number(as_of) + 1)
+}
+
+spec fn reaches(jobs: [Job], need: Need, as_of: Start, percent: Int) -> Bool {
+  credit(jobs, need, as_of) >= percent * need.months
+}
+
+spec fn describes(finding: Finding, jobs: [Job], need: Need, as_of: Start) -> Bool {
+  finding.skill == need.skill
+    and finding.months_needed == need.months
+    and finding.within_months == need.within_months
+    and finding.months_credited.units == credit(jobs, need, as_of)
+    and finding.months_short.units == max(100 * need.months - credit(jobs, need, as_of), 0)
+}
+
+// ## Working it out
+
+fn measure(jobs: [Job], need: Need, as_of: Start) -> Finding {
+  claim describes(result, jobs, need, as_of)
+
+  (from, until) = (window_start(need, as_of), month_number(as_of) + 1)
+  credited = months_in(jobs, need.skill, need.related, from, until)
+  Finding {
+    skill: need.skill,
+    months_needed: need.months,
+    within_months: need.within_months,
+    months_credited: credited,
+    months_from_related: credited - months_in(jobs, need.skill, [], from, until),
+    months_too_old: months_in(jobs, need.skill, need.related, earliest_month, from),
+    months_short: Months.units(max(100 * need.months - credited.units, 0)),
+  }
+}
+
+fn Finding.reaches(self, percent: Int) -> Bool {
+  @months_credited.units >= percent * @months_needed
+}
+
+// It's given nothing about preferred skills, so they can't sway it.
+fn verdict_on(required: [Finding], near_miss_percent: Int) -> Verdict {
+  if required.all(finding => finding.reaches(100)) { return :qualified }
+  if required.all(finding => finding.reaches(near_miss_percent)) { return :near_miss }
+  :unqualified
+}
+
+// The weight times the share of the months that's met, rounded down to a hundredth of a point.
+fn points_for(preference: Preference, finding: Finding) -> Points {
+  met = min(finding.months_credited.units, 100 * finding.months_needed)
+  Points.units(preference.weight * met / finding.months_needed)
+}
+
+pub fn assess(jobs: [Job], wanted: Criteria, as_of: Start) -> Assessment {
+  // Required skills alone decide the verdict.
+  claim (result.verdict == :qualified)
+    == every need in wanted.required { reaches(jobs, need, as_of, 100) }
+  claim (result.verdict != :unqualified)
+    == every need in wanted.required { reaches(jobs, need, as_of, wanted.near_miss_percent) }
+
+  // Each required skill is reported with its exact months, and the lacks are just those that are
+  // short.
+  claim result.required.size == wanted.required.size
+  claim every at, need in wanted.required { describes(result.required[at], jobs, need, as_of) }
+  claim result.lacks == result.required.filter(finding => finding.months_short > 0)
+
+  // Nobody is turned down without a reason, or passed with something lacking.
+  claim (result.verdict == :qualified) == result.lacks.is_empty()
+
+  required = wanted.required.map(need => measure(jobs, need, as_of))
+  preferred = wanted.preferred.map(preference => measure(jobs, preference.need.value, as_of))
+  var preferred_score: Points = 0
+  for at, preference in wanted.preferred {
+    preferred_score += points_for(preference, preferred[at])
+  }
+
+  Assessment {
+    verdict: verdict_on(required, wanted.near_miss_percent),
+    lacks: required.filter(finding => finding.months_short > 0),
+    required_months: required.sum(finding => finding.months_credited),
+    months_short: required.sum(finding => finding.months_short),
+    required,
+    preferred,
+    preferred_score,
+  }
+}
+
+// ## What must never happen
+
+// No choice of preferred skills changes a verdict.
+pub proof fn preferred_skills_never_decide(jobs: [Job], a: Criteria, b: Criteria, as_of: Start) {
+  require a.required == b.required, a.near_miss_percent == b.near_miss_percent
+  claim assess(jobs, a, as_of).verdict == assess(jobs, b, as_of).verdict
+}
+
+// Someone who never used a required skill, or one that's related to it, is neither qualified nor a
+// near miss, whatever else they've done.
+pub proof fn a_missing_skill_rules_out(jobs: [Job], wanted: Criteria, need: Need, as_of: Start) {
+  require wanted.required.has(need)
+  require every job in jobs {
+    not job.skills.has(need.skill)
+      and every other in need.related { not job.skills.has(other.skill) }
+  }
+
+  claim assess(jobs, wanted, as_of).verdict == :unqualified
+}
