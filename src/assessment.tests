@@ -59,3 +59,102 @@ test "part of a preferred skill earns part of its weight" {
   expect assessed([job("2026-10", "", "docker")]).preferred_score == 50
   expect assessed([job("2026-11", "", "aws")]).preferred_score == 0.66
 }
+
+// ## A plain model
+// It's written from the README's words, marks a calendar by hand, and shares no code with `assess`.
+// Three skills and three years make overlaps and near misses common.
+
+type Tool = go | rust | sql
+type Ago = Int where -3 <= it <= 36  // Months before 2026-12.
+type Few = Int where 1 <= it <= 12
+
+data DrawnJob { began: Ago, length: Few?, tool: Tool, other_tool: Tool }
+
+data DrawnNeed {
+  months: Few,
+  slack: Few?,
+  next_percent: experience.Percent?,
+  other_percent: experience.Percent?,
+}
+
+fn Tool.plus(self, steps: Int) -> Tool { Tool.all[(Int(self) + steps) % 3] }
+
+fn month_ago(ago: Int) -> Text {
+  "{month("2026-12").plus_months(-ago) else panic("it's in range")}"
+}
+
+fn DrawnJob.real(self) -> Job {
+  end = @length.map(length => month_ago(@began - length + 1)) else ""
+  job(month_ago(@began), end, "{@tool} {@other_tool}")
+}
+
+fn DrawnNeed.window(self) -> MonthCount? { @months + try @slack }
+
+fn DrawnNeed.real(self, tool: Tool) -> Need {
+  var others = List<experience.Related>()
+  if @next_percent is some(percent) { others.push(related(tool.plus(1).name, percent)) }
+  if @other_percent is some(percent) { others.push(related(tool.plus(2).name, percent)) }
+  Need { skill: skill_named(tool.name), months: @months, within_months: @window(), related: others }
+}
+
+fn DrawnNeed.modeled(self, tool: Tool, jobs: [DrawnJob]) -> Finding {
+  var calendar = List.filled(37, 0)
+  for drawn in jobs {
+    for used in [drawn.tool, drawn.other_tool] {
+      percent = if used == tool {
+        100
+      } else if used == tool.plus(1) {
+        @next_percent else 0
+      } else {
+        @other_percent else 0
+      }
+
+      for step in 0..(drawn.length else 99) {
+        ago = drawn.began - step
+        if ago >= 0 { calendar[ago] = max(calendar[ago], percent) }
+      }
+    }
+  }
+
+  recent = calendar.first_items(@window() else 37)
+  Finding {
+    skill: skill_named(tool.name),
+    months_needed: @months,
+    within_months: @window(),
+    months_credited: Months.units(recent.sum()),
+    months_from_related: Months.units(recent.filter(percent => percent < 100).sum()),
+    months_too_old: Months.units(calendar.sum() - recent.sum()),
+    months_short: Months.units(max(@months * 100 - recent.sum(), 0)),
+  }
+}
+
+test "an assessment agrees with the model" (
+  jobs: List<DrawnJob>,
+  go: DrawnNeed,
+  sql: DrawnNeed,
+  rust: DrawnNeed,
+  weight: criteria.Weight,
+  near: experience.Percent,
+) {
+  wanted = Criteria {
+    required: [go.real(:go), sql.real(:sql)],
+    preferred: [Preference { need: Flat(rust.real(:rust)), weight }],
+    near_miss_percent: near,
+  }
+
+  required = [go.modeled(:go, jobs), sql.modeled(:sql, jobs)]
+  bonus = rust.modeled(:rust, jobs)
+  lacks = required.filter(found => found.months_credited.units < found.months_needed * 100)
+  is_far = lacks.any(found => found.months_short.units > found.months_needed * (100 - near))
+  unmet_points = (weight * bonus.months_short.units).ceil_div(bonus.months_needed)
+
+  expect assess(jobs.map(drawn => drawn.real()), wanted, month("2026-12")) == Assessment {
+    verdict: if lacks.is_empty() { :qualified } else if is_far { :unqualified } else { :near_miss },
+    lacks,
+    required: copy required[..],
+    preferred: [bonus],
+    preferred_score: Points.units(weight * 100 - unmet_points),
+    required_months: required[0].months_credited + required[1].months_credited,
+    months_short: required[0].months_short + required[1].months_short,
+  }
+}
