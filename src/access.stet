@@ -130,3 +130,18 @@ pub fn openings() -> sql.Rows<Openings> { Openings.whole().shared().read_only() 
 pub fn own_openings(manager: Manager) -> sql.Writable<Openings> {
   Openings.writable(manager.user.owner())
 }
+
+// ## Applications
+
+pub type Applications {}
+
+Applications is tables.OfMember {
+  name = "application"
+  member_column = "applicant_id"
+  may_cross = ["opening_id"]
+}
+
+pub fn own_applications(applicant: Applicant) -> sql.Writable<Applications> {
+  tables.any_owner_references<Applications>()  // They may apply to any manager's opening.
+  Applications.writable(applicant.user.owner())
+}

@@ -49,5 +49,26 @@ pub Migrations is db.Schema {
         create index opening_by_manager on opening (manager_id, id)
         """,
     ),
+    // The generated columns can't disagree with the assessment that they're taken from.
+    db.step(
+      "create_application",
+      """
+        create table application (
+          applicant_id bigint not null references account,
+          opening_id bigint not null references opening,
+          submitted_at timestamptz not null default now(),
+          history jsonb not null,
+          assessment jsonb not null,
+          verdict text not null generated always as (assessment ->> 'verdict') stored,
+          preferred_score numeric not null
+            generated always as ((assessment ->> 'preferred_score')::numeric) stored,
+          required_months numeric not null
+            generated always as ((assessment ->> 'required_months')::numeric) stored,
+          months_short numeric not null
+            generated always as ((assessment ->> 'months_short')::numeric) stored,
+          primary key (applicant_id, opening_id));
+        create index application_by_opening on application (opening_id, verdict)
+        """,
+    ),
   ]
 }

@@ -10,6 +10,7 @@ import server/db { Db }
 import server/http
 import ./access { Role }
 import ./accounts
+import ./applications
 import ./database
 import ./jobs
 import ./openings
@@ -18,6 +19,7 @@ fn add_routes(edit router: http.Router<Text>) {
   accounts.add_routes(edit router)
   jobs.add_routes(edit router)
   openings.add_routes(edit router)
+  applications.add_routes(edit router)
   router.health("/healthz", () => true)
 }
 

@@ -1,0 +1,70 @@
+// The routes by which an applicant applies, and reads their own assessments. No path names an
+// applicant, and nothing in a reply depends on who else has applied.
+import error
+import json { AsText, Json }
+import sql { Row }
+import server/db { Page, Tx }
+import server/http { Noted }
+import server/owned
+import server/verbs { Verbs }
+import ./access { Applicant }
+import ./assessment { Assessment, Verdict, assess }
+import ./history { Job }
+import ./openings { Opening }
+
+pub fn add_routes(edit router: http.Router<Text>) {
+  router.read("GET /applications", list_applications)
+  router.query("GET /openings/:id/application", show_application)
+  router.change_then("PUT /openings/:id/application", apply, find_application)
+  router.change("DELETE /openings/:id/application", withdraw)
+}
+
+// The jobs as they were on applying, so that later edits can't part an assessment from its grounds.
+pub data WorkHistory { jobs: List<Job> }
+pub WorkHistory is Json { is_saved = true }
+
+pub data Application is Json, Row {
+  opening_id: Int,
+  applicant_id: Int,
+  submitted_at: Moment,
+  assessment: AsText<Assessment>,
+  history: AsText<WorkHistory>,
+}
+
+data Summary is Json, Row { opening_id: Int, submitted_at: Moment, verdict: Verdict }
+
+fn list_applications(applicant: Applicant, paging: owned.Wanted<100>) -> Page<Summary> {
+  db.page<Summary>(access.own_applications(applicant), "opening_id desc", paging.page())
+}
+
+fn find_application(applicant: Applicant, edit tx: Tx, opening_id: Int) -> Application? {
+  applications = access.own_applications(applicant)
+  tx.one<Application>("select * from {applications} where opening_id = {opening_id}")
+}
+
+fn show_application(applicant: Applicant, edit tx: Tx, id: Int) -> Application {
+  error.found(find_application(applicant, edit tx, id))
+}
+
+// Applying again replaces the application with one from the work history as it is now. Returns the
+// opening's id, from which the reply is found.
+fn apply(applicant: Applicant, edit tx: Tx, id: Int) -> Noted<db.NoNote, Int> {
+  opening = error.found(tx.find<Opening>(access.openings(), id))
+  if not opening.is_open { fail error.conflict("the opening is closed", code: "closed") }
+
+  jobs = tx.all<Job>("select * from {access.own_jobs(applicant)} order by start_month, id")
+  assessed = assess(jobs, opening.criteria.value, opening.as_of)
+  tx.execute("""
+    insert into {access.own_applications(applicant)} (opening_id, history, assessment)
+    values ({id}, {AsText(WorkHistory { jobs })}, {AsText(assessed)})
+    on conflict (applicant_id, opening_id) do update
+    set history = excluded.history, assessment = excluded.assessment, submitted_at = now()
+    """)
+
+  Noted { note: (), reply: id }
+}
+
+// This works even after the opening has closed.
+fn withdraw(applicant: Applicant, edit tx: Tx, id: Int) {
+  tx.must_change("delete from {access.own_applications(applicant)} where opening_id = {id}")
+}
