@@ -68,6 +68,28 @@ pub Manager is verbs.Caller<Text> {
   }
 }
 
+// Someone who may read the applications to the opening in the path: any recruiter, or its manager.
+pub check Reviewer { opening_id: Int }
+
+pub data InOpening { id: Int }
+
+pub Reviewer is verbs.Caller<Text> {
+  checks = ["recruiter or the opening's manager"]
+
+  fn admit(take by: SignedIn<Text>, given: InOpening, edit tx: Tx) -> Reviewer {
+    refuse_unless(by, [:manager, :recruiter])
+    allowed = if by.role == Int(Role.recruiter) {
+      openings()
+    } else {
+      Openings.readable(by.owner())
+    }
+
+    Reviewer {
+      opening_id: error.found(tx.one<Int>("select id from {allowed} where id = {given.id}")),
+    }
+  }
+}
+
 // ## Accounts
 
 pub type Accounts {}
@@ -144,4 +166,16 @@ Applications is tables.OfMember {
 pub fn own_applications(applicant: Applicant) -> sql.Writable<Applications> {
   tables.any_owner_references<Applications>()  // They may apply to any manager's opening.
   Applications.writable(applicant.user.owner())
+}
+
+pub fn applications_for(reviewer: Reviewer) -> sql.Rows<Applications> {
+  Applications.whole().shared().read_only().where("opening_id = {reviewer.opening_id}")
+}
+
+pub data Named is Row { id: Int, name: Text }
+
+pub fn applicants_for(reviewer: Reviewer) -> sql.Rows<Named> {
+  Accounts.whole().any_owner_read<Named>(
+    "id in (select applicant_id from {applications_for(reviewer)})"
+  )
 }

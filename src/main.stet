@@ -14,12 +14,14 @@ import ./applications
 import ./database
 import ./jobs
 import ./openings
+import ./review
 
 fn add_routes(edit router: http.Router<Text>) {
   accounts.add_routes(edit router)
   jobs.add_routes(edit router)
   openings.add_routes(edit router)
   applications.add_routes(edit router)
+  review.add_routes(edit router)
   router.health("/healthz", () => true)
 }
 

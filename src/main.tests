@@ -293,3 +293,83 @@ test "a closed opening takes no application, but one can still be withdrawn" {
     expect ann.get("/applications").int_at("items.size") == 0
   })
 }
+
+// ## Review
+
+// One field of each item of a list, which is read two to a page.
+fn column(reviewer: TestClient, path: Str, field: Str) -> Text {
+  var values = List<Text>(), after = ""
+  loop {
+    page = json.parse(reviewer.get("{path}?limit=2&after={after}").body)
+    for item in page.at("items").items() {
+      values.push("{item.at(field).json()}".replace("\"", ""))
+    }
+
+    after = page.at("next").opt_text() else return values.join(" ")
+  }
+}
+
+test "those who qualify are ranked by preferred skills and then by months, and ties share a rank" {
+  with_server(() => {
+    opening = new_opening()
+    _ = applied(opening, "least", [("2025-04", "", "go sql")])
+    _ = applied(opening, "twin", [("2024-04", "", "go sql")])
+    _ = applied(opening, "best", [("2025-04", "", "go sql docker")])
+    _ = applied(opening, "veteran", [("2000-01", "", "go sql")])
+    _ = applied(opening, "twin", [("2024-04", "", "go sql"), ("2024-04", "", "go sql")])
+    _ = applied(opening, "second", [("2025-04", "", "go sql"), ("2027-03", "", "docker")])
+    _ = applied(opening, "short", [("2025-05", "", "go"), ("1990-01", "", "sql docker")])
+
+    (rita, path) = (add_account("rita", "recruiter"), "/openings/{opening}/qualified")
+    expect column(rita, path, "name") == "best second veteran twin twin least"
+    expect column(rita, path, "rank") == "1 2 3 4 4 6"
+    expect column(rita, path, "preferred_score") == "2.00 0.16 0.00 0.00 0.00 0.00"
+  })
+}
+
+test "near misses have a list of their own, closest first, with what each lacks" {
+  with_server(() => {
+    opening = new_opening()
+    _ = applied(opening, "both", [("2025-10", "", "go"), ("2026-07", "", "sql")])
+    _ = applied(opening, "far", [("2025-11", "", "go sql docker")])
+    _ = applied(opening, "half", [("2023-05", "", "rust sql")])
+    _ = applied(opening, "fine", [("2025-04", "", "go sql")])
+    _ = applied(opening, "none", [])
+    _ = applied(new_opening(), "elsewhere", [("2025-05", "", "go sql")])
+
+    rita = add_account("rita", "recruiter")
+    expect column(rita, "/openings/{opening}/qualified", "name") == "fine"
+    expect column(rita, "/openings/{opening}/near-misses", "name") == "half both"
+    expect column(rita, "/openings/{opening}/unqualified", "name") == "far none"
+
+    near = rita.get("/openings/{opening}/near-misses")
+    expect near.int_at("items.0.lacks.size") == 1
+    expect near.json_at("items.0.lacks.0.months_short") == "0.50"
+    expect near.json_at("items.1.months_short") == "9.00"
+    for at, (skill, short) in [("go", "6.00"), ("sql", "3.00")] {
+      expect near.text_at("items.1.lacks.{at}.skill") == skill
+      expect near.json_at("items.1.lacks.{at}.months_short") == short
+    }
+  })
+}
+
+test "only recruiters and an opening's own manager read its applications" {
+  with_server(() => {
+    (max, mia) = (add_account("max", "manager"), add_account("mia", "manager"))
+    (opening, mias_opening) = (post_opening(max).int_at("id"), post_opening(mia).int_at("id"))
+    (ann, rita) = (applied(opening, "ann", []), add_account("rita", "recruiter"))
+    detail = "applications/{id_of(ann)}"
+
+    for route in ["qualified", "near-misses", "unqualified", detail] {
+      path = "/openings/{opening}/{route}"
+      statuses =
+        [rita, max, mia, ann, admin(), anonymous()].map(client => client.get(path).status())
+      expect statuses == [200, 200, 404, 403, 403, 401]
+      expect rita.get("/openings/99/{route}").status() == 404
+    }
+
+    expect mia.get("/openings/{mias_opening}/{detail}").status() == 404
+    expect max.get("/openings/{opening}/{detail}").body
+      == ann.get("/openings/{opening}/application").body
+  })
+}
