@@ -3,9 +3,11 @@
 import json
 import keys { FakeKeys }
 import tasks
+import server/access_test { Customer }
 import server/db { Schema }
 import server/scenarios { Reply, TestClient, anonymous, as_user, day, kill, start, wait }
 import server/test_db
+import ./history { Job }
 import ./samples
 
 with scenarios
@@ -372,4 +374,89 @@ test "only recruiters and an opening's own manager read its applications" {
     expect max.get("/openings/{opening}/{detail}").body
       == ann.get("/openings/{opening}/application").body
   })
+}
+
+// ## Races, faults and every route at once
+
+test "applicants who apply at once, and twice over, are each listed once" {
+  with_server(() => {
+    opening = new_opening()
+    applicants = ["ann", "bo", "cy"].map(name => sign_up(name))
+    for applicant in applicants { _ = add_job(applicant, "2020-01", "", "go sql") }
+    statuses = tasks.map_index(6, i => apply_to(applicants[i % 3], opening).status())
+    expect statuses.all(status => status == 200)
+
+    rita = add_account("rita", "recruiter")
+    expect column(rita, "/openings/{opening}/qualified", "name") == "cy bo ann"
+  })
+}
+
+test "an application that races the closing is listed exactly if it was accepted" {
+  with_server(() => {
+    (max, ann) = (add_account("max", "manager"), sign_up("ann"))
+    opening = post_opening(max).int_at("id")
+    (status, closed) = tasks.all(
+      () => apply_to(ann, opening).status(),
+      () => max.post("/openings/{opening}/close", "").status(),
+    )
+
+    listed = column(max, "/openings/{opening}/unqualified", "name")
+    expect closed == 204
+    expect (status == 200 and listed == "ann") or (status == 409 and listed == "")
+  })
+}
+
+test "whatever fails, applying again leaves one whole application" {
+  set_time_limit(5m)
+  with_server(() => {
+    opening = new_opening()
+    ann = applied(opening, "ann", [("2020-01", "", "go")])
+    _ = add_job(ann, "2020-01", "", "sql")
+    reply = simulate(() => apply_to(ann, opening))
+
+    saved = test_db.rows("select verdict, jsonb_array_length(history -> 'jobs') from application")
+    expect saved == [["qualified", "2"]]
+      or (saved == [["unqualified", "1"]] and reply.end is not :status(200))
+  })
+}
+
+// Each applicant is a customer, whom the staff serve.
+fn set_up_applicant(name: Str) -> Customer {
+  (manager, applicant) = (add_account("max", "manager"), sign_up(name))
+  job = json.encode(Job { ..samples.job("2020-01", "2026-12", "go sql {name}"), employer: name })
+  _ = applicant.put("/jobs/{applicant.post("/jobs", job).int_at("id")}", job)
+  for _ in 0..2 {
+    opening = post_opening(manager).int_at("id")
+    _ = apply_to(applicant, opening)
+    _ = manager.get("/openings/{opening}/applications/{id_of(applicant)}")
+  }
+
+  related = `[{"skill":"c","percent":20},{"skill":"rust","percent":50}]`
+  criteria = `{"required":[{"skill":"go","months":1,"related":` + related + "}]}"
+  _ = manager.post("/openings/{post_opening(manager, criteria).int_at("id")}/close", "")
+  _ = applicant.get("/applications?after={applicant.get("/applications?limit=1").text_at("next")}")
+  Customer {
+    people: [applicant],
+    staff: [admin(), manager, add_account("rita", "recruiter")],
+    staff_only: [
+      "/accounts/*",
+      "POST /openings",
+      "/openings/:id/close",
+      "/openings/:id/qualified",
+      "/openings/:id/near-misses",
+      "/openings/:id/unqualified",
+      "/openings/:id/applications/*",
+    ],
+  }
+}
+
+// This finds each route by itself, including any that's added later, and fails if one applicant can
+// see or change another's data.
+test "each route keeps applicants apart" {
+  set_time_limit(5m)
+  access_test.run(with_server, set_up_applicant, [
+    :shared("GET /openings"),
+    :shared("GET /openings/:id"),
+    :shared_input("PUT /openings/:id/application", "id"),
+  ])
 }
