@@ -17,8 +17,13 @@ import ./label { Label }
 pub fn add_routes(edit router: http.Router<Text>) {
   router.read("GET /openings", list_openings)
   router.read("GET /openings/:id", show_opening)
-  router.change("POST /openings", post_opening)
   router.change("POST /openings/:id/close", close_opening)
+
+  // The largest criteria take about 1 MB, if every character is escaped.
+  router.with(
+    http.Options { max_body: 2 << 20 },
+    group => group.change("POST /openings", post_opening),
+  )
 }
 
 // Experience is counted up to and including `as_of`, the month in which the opening was posted.
