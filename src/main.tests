@@ -5,6 +5,7 @@ import keys { FakeKeys }
 import tasks
 import server/access_test { Customer }
 import server/db { Schema }
+import server/request_search
 import server/scenarios { Reply, TestClient, anonymous, as_user, day, kill, start, wait }
 import server/test_db
 import ./history { Job }
@@ -425,15 +426,17 @@ fn set_up_applicant(name: Str) -> Customer {
   (manager, applicant) = (add_account("max", "manager"), sign_up(name))
   job = json.encode(Job { ..samples.job("2020-01", "2026-12", "go sql {name}"), employer: name })
   _ = applicant.put("/jobs/{applicant.post("/jobs", job).int_at("id")}", job)
+
+  related = `[{"skill":"c","percent":20},{"skill":"rust","percent":50}]`
+  criteria = `{"required":[{"skill":"go","months":1,"related":` + related + "}]}"
+  _ = manager.post("/openings/{post_opening(manager, criteria).int_at("id")}/close", "")
+
   for _ in 0..2 {
     opening = post_opening(manager).int_at("id")
     _ = apply_to(applicant, opening)
     _ = manager.get("/openings/{opening}/applications/{id_of(applicant)}")
   }
 
-  related = `[{"skill":"c","percent":20},{"skill":"rust","percent":50}]`
-  criteria = `{"required":[{"skill":"go","months":1,"related":` + related + "}]}"
-  _ = manager.post("/openings/{post_opening(manager, criteria).int_at("id")}/close", "")
   _ = applicant.get("/applications?after={applicant.get("/applications?limit=1").text_at("next")}")
   Customer {
     people: [applicant],
@@ -459,4 +462,9 @@ test "each route keeps applicants apart" {
     :shared("GET /openings/:id"),
     :shared_input("PUT /openings/:id/application", "id"),
   ])
+}
+
+test "no sequence of requests gets a 500" (seed: request_search.Seed) {
+  set_time_limit(5m)
+  request_search.run(with_server, seed, set_up_applicant)
 }
