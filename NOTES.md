@@ -23,3 +23,25 @@
 5. No other applicant can see my assessment or my work history.
 6. Everyone who applies to an opening is measured by the same criteria, and is on exactly one of its
    lists. Those who qualify are ranked by their experience alone.
+
+## Other rules
+- The service is for one employer. Every recruiter reads every opening's applications, and anyone
+  who's signed in reads every opening's criteria.
+- An opening's criteria can't be changed, and a closed one can't be reopened. To change either, post
+  a new one.
+- An application is a copy of the work history at that moment. Editing jobs doesn't change it until
+  the applicant applies again, which they may do until the opening closes. They may withdraw at any
+  time, which deletes it.
+- An applicant isn't told their rank, since it depends on other people's assessments.
+- Among applicants who share a rank, the newest account is listed first.
+- Work histories are taken on trust, and nothing stops one person from having two accounts.
+- A job's dates can't be before 1940, or after the current month in UTC.
+- Credit isn't passed along: a skill that's related to a related skill earns nothing.
+- Criteria need at least one required skill. They're refused if they need more months than their
+  window has, or name a skill twice in one list. A skill may be both required and preferred.
+- Skills are shown in lower case. There are no synonyms, so "golang" isn't "go".
+- An admin has no route to applications, but can issue a token for any account.
+- Sizes: 100 jobs in a history, 50 skills in a job, 30 required and 30 preferred skills in an opening,
+  and 20 related skills for each. A skill's name has up to 60 characters, and other names and titles
+  200. Months are 1 to 1200, percents 1 to 99, and weights 1 to 100.
+- One address may sign up 300 applicants an hour.

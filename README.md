@@ -2,3 +2,100 @@
 
 An HTTP service on Postgres that works out months of experience per skill from dated work histories,
 and separates qualified applicants from those who narrowly fall short.
+
+## Running it
+Build it with `stet build`. It needs Postgres 14 or later, and creates its own tables.
+
+    export ADMIN_TOKEN=$(openssl rand -hex 16)
+    kit/bin/with-database tmp/main &
+
+That starts it on a development database. For your own, set `DATABASE_URL` and run `tmp/main` alone.
+It listens on `HOST` and `PORT`, which are 127.0.0.1 and 8080 unless you set them. Behind a proxy, set
+`HOSTS` to its public names, and `STET_BEHIND_PROXY=https`.
+
+On an empty database, this posts an opening, applies to it, and shows the near miss:
+
+    call() { curl -s -H "Authorization: Bearer $1" "127.0.0.1:8080$2" "${@:3}"; echo; }
+    token() { sed 's/.*"token":"\([^"]*\)".*/\1/'; }
+
+    MANAGER=$(call $ADMIN_TOKEN /accounts --json '{"name": "Max", "role": "manager"}' | token)
+    call $MANAGER /openings --json '{"title": "Backend engineer", "criteria": {
+      "required": [{"skill": "Go", "months": 24, "within_months": 240,
+                    "related": [{"skill": "Rust", "percent": 50}]}],
+      "preferred": [{"skill": "Docker", "months": 12, "weight": 2}]}}'
+
+    ANN=$(curl -s 127.0.0.1:8080/applicants --json '{"name": "Ann"}' | token)
+    call $ANN /jobs --json '{"employer": "Acme", "title": "Engineer",
+      "start": "2024-01", "end": "2025-06", "skills": ["Go", "Docker"]}'
+    call $ANN /jobs --json '{"employer": "Initech", "title": "Contractor",
+      "start": "2025-01", "end": "2025-11", "skills": ["Rust"]}'
+    call $ANN /openings/1/application -X PUT
+
+    call $MANAGER /openings/1/near-misses
+
+Ann has 18 months of Go, and half credit for the 5 months of Rust that don't overlap them:
+
+    {"items":[{"applicant_id":3,"name":"Ann","months_short":3.50,"lacks":[{"skill":"go",
+      "months_needed":24,"within_months":240,"months_credited":20.50,"months_from_related":2.50,
+      "months_too_old":0.00,"months_short":3.50}]}]}
+
+## How applicants are screened
+- **Months.** A job covers the calendar months from `start` to `end`, both included. One with no
+  `end` is still held. Skills are matched by name, ignoring case.
+- **Credit.** A month earns 1 toward a skill if any job in it used that skill. Otherwise it earns the
+  highest `percent` among the `related` skills that were used in it. Nothing is rounded.
+- **Recency.** Months count up to and including the opening's `as_of`, the month in which it was
+  posted. With `within_months`, only that many of the latest count.
+- **Verdict.** An applicant is `qualified` with all the `months` of every required skill. Otherwise
+  they're a `near_miss` with at least `near_miss_percent` of every one (75 unless the criteria say),
+  and `unqualified` if not.
+- **Rank.** Each preferred skill scores its `weight` (1 unless given) times the share of its months
+  that's met, rounded down to two places. Those who qualify are ranked by that `preferred_score`,
+  and then by `required_months`, the sum of their credit in the required skills. Ties share a rank.
+- **Lacks.** For each required skill that's short, `lacks` gives the months needed, credited and
+  short, how many came from related skills, and how many more were too old to count.
+
+## Routes
+Send a token as `Authorization: Bearer …`. The wrong role gets 403, and someone else's record gets
+404. A list has its `items`, and a `next` to send as `?after=` if there are more than `?limit=` (at
+most 100). A write may have an `idempotency-key` header, unless it makes a token.
+
+| Who | Route | What it does |
+|-|-|-|
+| Anyone | `POST /applicants` | Signs up with a `name`, and returns a token |
+| Anyone | `GET /healthz` | Says whether the server is ready |
+| Signed in | `GET /me` | Shows the caller's account |
+| Signed in | `GET /openings`, `GET /openings/:id` | Lists openings, optionally `?is_open=true`, or shows one's criteria |
+| Applicant | `GET`, `POST /jobs`; `PUT`, `DELETE /jobs/:id` | Keeps their work history |
+| Applicant | `GET /experience` | Totals their months in each skill, up to this month |
+| Applicant | `PUT`, `GET`, `DELETE /openings/:id/application` | Applies, shows their assessment, or withdraws |
+| Applicant | `GET /applications` | Lists their verdicts |
+| Manager | `POST /openings`, `POST /openings/:id/close` | Posts an opening, or closes their own |
+| Recruiter, or the opening's manager | `GET /openings/:id/qualified` | Ranks those who qualify |
+| The same | `GET /openings/:id/near-misses`, `…/unqualified` | Lists the others with their lacks, fewest months short first |
+| The same | `GET /openings/:id/applications/:applicant_id` | Shows a whole assessment, and the history behind it |
+| Admin | `GET`, `POST /accounts` | Lists accounts, or adds one with a `name` and a `role`: `applicant`, `manager`, `recruiter` or `admin` |
+| Admin | `POST /accounts/:id/token` | Replaces a token that's lost, or that should stop working |
+
+## What's proved, and what's tested
+**Proved,** for every work history and all criteria, of the code that makes an assessment:
+- A calendar month earns what its best job does, so it never counts twice. Listing more jobs never
+  lowers anyone's credit, and neither their order nor a repeated job changes it.
+- Each required skill's credit is exactly that of the months in its window.
+- An applicant qualifies exactly when every required skill has its months, and is a near miss exactly
+  when they don't qualify but every one has the stated share. Preferred skills never change a
+  verdict, and someone who never used a required skill or a related one is always unqualified.
+- The lacks are exactly the required skills that are short, each with its exact shortfall.
+
+**Only tested:**
+- The preferred score, the totals, and the months shown as related or too old, against a plain model.
+- Matching skills by name, the list of totals by skill, and that the routes give the proved code the
+  right history and criteria, save its answer and show it.
+- The lists, their order and their ranks, which are SQL, with 500 applicants on the built server.
+- That applicants see only their own assessments and histories. Every route is tried as another
+  applicant, and a statement can only reach a table through src/access.stet.
+- Requests that race, lost replies and crashes, and the largest history and criteria.
+
+**Checked as it's built:** no statement changes an opening's criteria or its `as_of`.
+
+**Checked at run time:** the ranges of dates, sizes and criteria, as they come in.
