@@ -466,5 +466,5 @@ test "each route keeps applicants apart" {
 
 test "no sequence of requests gets a 500" (seed: request_search.Seed) {
   set_time_limit(5m)
-  request_search.run(with_server, seed, set_up_applicant)
+  request_search.run(with_server, seed, set_up_applicant, requests: 250)
 }
