@@ -20,7 +20,8 @@
 3. I get credit for all of my work that's recent enough, at the rate that the manager stated, and
    for nothing else.
 4. A near miss is shown with exactly what it lacks.
-5. No other applicant can see my assessment or my work history.
+5. No other applicant can see my assessment or my work history, or work out anything about them
+   from a reply, a refusal or an id.
 6. Everyone who applies to an opening is measured by the same criteria, and is on exactly one of its
    lists. Those who qualify are ranked by their experience alone.
 
@@ -35,6 +36,7 @@
 - An applicant isn't told their rank, since it depends on other people's assessments.
 - Among applicants who share a rank, the newest account is listed first.
 - Work histories are taken on trust, and nothing stops one person from having two accounts.
+- A job's id is random, with up to 15 digits. Jobs are listed by their start, and then as entered.
 - A job's dates can't be before 1940, or after the current month in UTC.
 - Credit isn't passed along: a skill that's related to a related skill earns nothing.
 - Criteria need at least one required skill. They're refused if they need more months than their

@@ -56,7 +56,7 @@ fn apply(applicant: Applicant, edit tx: Tx, id: Int) -> Noted<db.NoNote, Int> {
   opening = error.found(tx.find<Opening>(access.openings(), id))
   if not opening.is_open { fail error.conflict("the opening is closed", code: "closed") }
 
-  jobs = tx.all<Job>("select * from {access.own_jobs(applicant)} order by start_month, id")
+  jobs = tx.all<Job>("select * from {access.own_jobs(applicant)} order by start_month, entry_order")
   assessed = assess(jobs, opening.criteria.value, opening.as_of)
   tx.execute("""
     insert into {access.own_applications(applicant)} (opening_id, history, assessment)

@@ -70,5 +70,16 @@ pub Migrations is db.Schema {
         create index application_by_opening on application (opening_id, verdict)
         """,
     ),
+    // A job's id is random from here on, so this column takes over its counter, to keep the order
+    // in which jobs were entered. No reply may show it, since its gaps count other people's jobs.
+    db.step(
+      "add_job_entry_order",
+      """
+        alter table job add column entry_order bigint;
+        update job set entry_order = id;
+        alter table job alter column entry_order set default nextval('job_id_seq'),
+          alter column entry_order set not null
+        """,
+    ),
   ]
 }

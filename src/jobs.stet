@@ -1,4 +1,5 @@
 // The routes by which an applicant keeps their work history.
+import clock
 import error
 import format { Flat }
 import json { Json }
@@ -30,7 +31,7 @@ data JobList is Json { items: List<SavedJob> }
 
 fn list_jobs(applicant: Applicant) -> JobList {
   jobs = access.own_jobs(applicant)
-  JobList { items: db.all<SavedJob>("select * from {jobs} order by start_month, id") }
+  JobList { items: db.all<SavedJob>("select * from {jobs} order by start_month, entry_order") }
 }
 
 fn refuse_future_dates(job: Job) {
@@ -38,6 +39,10 @@ fn refuse_future_dates(job: Job) {
     fail error.bad_request("a job's dates can't be in the future", code: "future_date")
   }
 }
+
+// Ids from a counter would tell an applicant how many jobs the others had entered. These have up to
+// 15 digits, which any JSON reader keeps exactly.
+fn new_job_id() -> Int { 1 + clock.random_id(999_999_999_999_999) }
 
 fn add_job(applicant: Applicant, edit tx: Tx, job: Job) -> Created<SavedJob> {
   refuse_future_dates(job)
@@ -47,8 +52,9 @@ fn add_job(applicant: Applicant, edit tx: Tx, job: Job) -> Created<SavedJob> {
   }
 
   Created(row.required(tx.execute_one<SavedJob>("""
-    insert into {jobs} (employer, title, start_month, end_month, skills)
-    values ({job.employer}, {job.title}, {job.start}, {job.end}, {job.skills}::text[])
+    insert into {jobs} (id, employer, title, start_month, end_month, skills)
+    values ({new_job_id()}, {job.employer}, {job.title}, {job.start}, {job.end},
+      {job.skills}::text[])
     returning *
     """)))
 }

@@ -2,12 +2,14 @@
 // clock starts on 2027-03-01.
 import json
 import keys { FakeKeys }
+import sql
 import tasks
 import server/access_test { Customer }
 import server/db { Schema }
 import server/request_search
 import server/scenarios { Reply, TestClient, anonymous, as_user, day, kill, start, wait }
 import server/test_db
+import server/two_worlds
 import ./history { Job }
 import ./samples
 
@@ -106,7 +108,32 @@ test "an applicant's months are totaled for each skill, as their jobs change" {
 
     expect ann.delete("/jobs/{second}").status() == 204
     expect ann.get("/jobs").json_at("items")
-      == `[{"id":1,"employer":"Acme","title":"Engineer","start":"2025-01","end":"2025-03","skills":["sql"]}]`
+      == `[{"id":`
+        + "{first}"
+        + `,"employer":"Acme","title":"Engineer","start":"2025-01","end":"2025-03","skills":["sql"]}]`
+  })
+}
+
+test "jobs are listed by start and then as entered, even those from before ids were random" {
+  old_rows: [Sql] = [
+    "insert into account (name, role) values ('ann', 'applicant')",
+    """
+      insert into job (applicant_id, employer, title, start_month, skills)
+      values (2, 'Acme', 'Engineer', '2025-01', array['b']), (2, 'Acme', 'Engineer', '2025-01', array['c'])
+      """,
+  ]
+
+  test_db.run(main, database.Migrations.steps[..6], inserts: old_rows, () => {
+    ann = with_token("ann", admin().post("/accounts/2/token", "").text_at("token"))
+    for skill in ["d", "e", "f", "g"] { _ = add_job(ann, "2025-01", "", skill) }
+    _ = add_job(ann, "2024-12", "", "a")
+    expect ann.put("/jobs/1", job_json("2025-01", "2025-02", "b")).status() == 200
+
+    (listed, application) = (ann.get("/jobs"), apply_to(ann, new_opening()))
+    for at, skill in ["a", "b", "c", "d", "e", "f", "g"] {
+      expect listed.text_at("items.{at}.skills.0") == skill
+      expect application.text_at("history.jobs.{at}.skills.0") == skill
+    }
   })
 }
 
@@ -467,4 +494,68 @@ test "each route keeps applicants apart" {
 test "no sequence of requests gets a 500" (seed: request_search.Seed) {
   set_time_limit(5m)
   request_search.run(with_server, seed, set_up_applicant, requests: 250)
+}
+
+// ## Privacy
+// Each scene is played twice, with a difference in what Ann did. Then the others try every route,
+// and have to be sent the same bytes both times, refusals included.
+
+// Bo has qualified, and Cy hasn't applied.
+fn others_at(opening: Int) -> List<TestClient> {
+  [applied(opening, "bo", [("2025-04", "", "go sql")]), sign_up("cy"), anonymous()]
+}
+
+// These writes only work with real ids and bodies, so they're part of the scene.
+fn carry_on(applicant: TestClient, opening: Int) {
+  id = add_job(applicant, "2021-01", "2021-12", "docker")
+  expect applicant.put("/jobs/{id}", job_json("2021-01", "2021-06", "docker")).status() == 200
+  expect apply_to(applicant, opening).status() == 200
+}
+
+test "no other applicant can tell whether Ann has a history, or has applied" {
+  set_time_limit(5m)
+  two_worlds.run(with_server, worlds => {
+    opening = new_opening()
+    (ann, others) = (sign_up("ann"), others_at(opening))
+    anns_job = worlds.secretly(owner: ann, outsiders: others, () => {
+      added = ann.with_header("idempotency-key", "job")
+        .post("/jobs", job_json("2020-01", "", "go sql docker"))
+      expect apply_to(ann.with_header("idempotency-key", "apply"), opening).status() == 200
+      added
+    })
+
+    // Bo has guessed the id of her job, and her idempotency keys.
+    (bo, path) = (others[0], "/jobs/{anns_job.int_at("id")}")
+    _ = bo.put(path, job_json("2020-01", "", "c"))
+    _ = bo.delete(path)
+    _ = add_job(bo.with_header("idempotency-key", "job"), "2020-01", "", "go sql docker")
+    _ = apply_to(bo.with_header("idempotency-key", "apply"), opening)
+
+    carry_on(bo, opening)
+    worlds.also_get(["/applications?limit=1", "/openings?limit=1"])
+  })
+}
+
+// In one world Ann outranks Bo, and in the other she's on another list.
+test "no other applicant can tell what Ann's history and assessment are" {
+  set_time_limit(5m)
+  weak_start = each("2025-07", "2027-03")  // a near miss, or unqualified
+  two_worlds.run(with_server, worlds => {
+    opening = new_opening()
+    (ann, others) = (sign_up("ann"), others_at(opening))
+    _ = worlds.secretly_either(
+      owner: ann,
+      outsiders: others,
+      () => {
+        for skills in ["go sql", "docker", "rust"] { _ = add_job(ann, "2020-01", "", skills) }
+        apply_to(ann, opening)
+      },
+      () => {
+        _ = add_job(ann, weak_start, "", "go sql")
+        apply_to(ann, opening)
+      },
+    )
+
+    carry_on(others[0], opening)
+  })
 }
