@@ -2,7 +2,7 @@
 import json { Json }
 import sql { Row }
 import ./criteria { Criteria, MonthCount, Need, Preference }
-import ./experience { Months, earned, months_in }
+import ./experience { Months, earned, earned_from_related, months_in, related_is_the_rest }
 import ./history { Job, Start, earliest_month, month_number }
 import ./skill { Skill }
 
@@ -59,12 +59,27 @@ spec fn reaches(jobs: [Job], need: Need, as_of: Start, percent: Int) -> Bool {
   credit(jobs, need, as_of) >= percent * need.months
 }
 
+spec fn credit_from_related(jobs: [Job], need: Need, as_of: Start) -> Int {
+  (from, until) = (window_start(need, as_of), month_number(as_of) + 1)
+  earned_from_related(jobs, need.skill, need.related, from, until)
+}
+
+spec fn too_old(jobs: [Job], need: Need, as_of: Start) -> Int {
+  earned(jobs, need.skill, need.related, earliest_month, window_start(need, as_of))
+}
+
+spec fn shortfall(jobs: [Job], need: Need, as_of: Start) -> Int {
+  max(100 * need.months - credit(jobs, need, as_of), 0)
+}
+
 spec fn describes(finding: Finding, jobs: [Job], need: Need, as_of: Start) -> Bool {
   finding.skill == need.skill
     and finding.months_needed == need.months
     and finding.within_months == need.within_months
     and finding.months_credited.units == credit(jobs, need, as_of)
-    and finding.months_short.units == max(100 * need.months - credit(jobs, need, as_of), 0)
+    and finding.months_from_related.units == credit_from_related(jobs, need, as_of)
+    and finding.months_too_old.units == too_old(jobs, need, as_of)
+    and finding.months_short.units == shortfall(jobs, need, as_of)
 }
 
 // ## Working it out
@@ -73,6 +88,7 @@ fn measure(jobs: [Job], need: Need, as_of: Start) -> Finding {
   claim describes(result, jobs, need, as_of)
 
   (from, until) = (window_start(need, as_of), month_number(as_of) + 1)
+  proof related_is_the_rest(jobs, need.skill, need.related, from, until)
   credited = months_in(jobs, need.skill, need.related, from, until)
   Finding {
     skill: need.skill,
@@ -96,6 +112,12 @@ fn verdict_on(required: [Finding], near_miss_percent: Int) -> Verdict {
   :unqualified
 }
 
+proof fn only_lacks_are_short(findings: [Finding]) {
+  require every finding in findings { finding.months_short >= 0 }
+  claim findings.filter(finding => finding.months_short > 0).sum(lack => lack.months_short.units)
+    == findings.sum(finding => finding.months_short.units)
+}
+
 // The weight times the share of the months that's met, rounded down to a hundredth of a point.
 fn points_for(preference: Preference, finding: Finding) -> Points {
   met = min(finding.months_credited.units, 100 * finding.months_needed)
@@ -115,10 +137,15 @@ pub fn assess(jobs: [Job], wanted: Criteria, as_of: Start) -> Assessment {
   claim every at, need in wanted.required { describes(result.required[at], jobs, need, as_of) }
   claim result.lacks == result.required.filter(finding => finding.months_short > 0)
 
+  // The total that orders the near misses is that of the lacks which are shown beside it.
+  claim result.months_short.units == wanted.required.sum(need => shortfall(jobs, need, as_of))
+  claim result.months_short.units == result.lacks.sum(lack => lack.months_short.units)
+
   // Nobody is turned down without a reason, or passed with something lacking.
   claim (result.verdict == :qualified) == result.lacks.is_empty()
 
   required = wanted.required.map(need => measure(jobs, need, as_of))
+  proof only_lacks_are_short(required)
   preferred = wanted.preferred.map(preference => measure(jobs, preference.need.value, as_of))
   var preferred_score: Points = 0
   for at, preference in wanted.preferred {
@@ -154,4 +181,12 @@ pub proof fn a_missing_skill_rules_out(jobs: [Job], wanted: Criteria, need: Need
   }
 
   claim assess(jobs, wanted, as_of).verdict == :unqualified
+}
+
+// No work goes missing: whatever the window, all that was done by `as_of` is either credited or
+// shown as too old, and none of it is both.
+pub proof fn every_month_is_accounted_for(jobs: [Job], need: Need, as_of: Start) {
+  spec finding = measure(jobs, need, as_of)
+  claim finding.months_credited.units + finding.months_too_old.units
+    == earned(jobs, need.skill, need.related, 0, month_number(as_of) + 1)
 }

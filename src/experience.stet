@@ -54,6 +54,32 @@ pub spec fn earned(jobs: [Job], skill: Skill, related: [Related], from: Int, unt
   range_list(from, until).sum(month => month_worth(jobs, skill, related, month))
 }
 
+// The part of that which comes from months in which no job used the skill itself.
+pub spec fn earned_from_related(
+  jobs: [Job],
+  skill: Skill,
+  related: [Related],
+  from: Int,
+  until: Int,
+) -> Int {
+  range_list(from, until).sum(month => {
+    is_used = any job in jobs { job.is_held_in(month) and job.skills.has(skill) }
+    if is_used { 0 } else { month_worth(jobs, skill, related, month) }
+  })
+}
+
+// Taking away the related skills takes away just what they earned.
+pub proof fn related_is_the_rest(
+  jobs: [Job],
+  skill: Skill,
+  related: [Related],
+  from: Int,
+  until: Int,
+) {
+  claim earned_from_related(jobs, skill, related, from, until)
+    == earned(jobs, skill, related, from, until) - earned(jobs, skill, [], from, until)
+}
+
 // ## Working it out
 
 // A job's months, and what each earns. It saves comparing skills' names again for every month.
