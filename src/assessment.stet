@@ -1,7 +1,7 @@
 // Measures a work history against an opening's criteria.
 import json { Json }
 import sql { Row }
-import ./criteria { Criteria, MonthCount, Need, Preference }
+import ./criteria { Criteria, MonthCount, Need, Preference, Weight }
 import ./experience { Months, earned, earned_from_related, months_in, related_is_the_rest }
 import ./history { Job, Start, earliest_month, month_number }
 import ./skill { Skill }
@@ -82,6 +82,12 @@ spec fn describes(finding: Finding, jobs: [Job], need: Need, as_of: Start) -> Bo
     and finding.months_short.units == shortfall(jobs, need, as_of)
 }
 
+// In hundredths of a point: all of the weight, less the share of it that's short, rounded up.
+spec fn points(jobs: [Job], preference: Preference, as_of: Start) -> Int {
+  need = preference.need.value
+  100 * preference.weight - (preference.weight * shortfall(jobs, need, as_of)).ceil_div(need.months)
+}
+
 // ## Working it out
 
 fn measure(jobs: [Job], need: Need, as_of: Start) -> Finding {
@@ -124,6 +130,11 @@ fn points_for(preference: Preference, finding: Finding) -> Points {
   Points.units(preference.weight * met / finding.months_needed)
 }
 
+proof fn met_and_unmet_add_up(weight: Weight, months: MonthCount, short: Int) {
+  require 0 <= short <= 100 * months
+  claim weight * (100 * months - short) / months + (weight * short).ceil_div(months) == 100 * weight
+}
+
 pub fn assess(jobs: [Job], wanted: Criteria, as_of: Start) -> Assessment {
   // Required skills alone decide the verdict.
   claim (result.verdict == :qualified)
@@ -141,6 +152,15 @@ pub fn assess(jobs: [Job], wanted: Criteria, as_of: Start) -> Assessment {
   claim result.months_short.units == wanted.required.sum(need => shortfall(jobs, need, as_of))
   claim result.months_short.units == result.lacks.sum(lack => lack.months_short.units)
 
+  // Each preferred skill is reported as exactly, and so are the two numbers that decide the rank.
+  claim result.preferred.size == wanted.preferred.size
+  claim every at, preference in wanted.preferred {
+    describes(result.preferred[at], jobs, preference.need.value, as_of)
+  }
+
+  claim result.preferred_score.units == wanted.preferred.sum(each => points(jobs, each, as_of))
+  claim result.required_months.units == wanted.required.sum(need => credit(jobs, need, as_of))
+
   // Nobody is turned down without a reason, or passed with something lacking.
   claim (result.verdict == :qualified) == result.lacks.is_empty()
 
@@ -149,6 +169,10 @@ pub fn assess(jobs: [Job], wanted: Criteria, as_of: Start) -> Assessment {
   preferred = wanted.preferred.map(preference => measure(jobs, preference.need.value, as_of))
   var preferred_score: Points = 0
   for at, preference in wanted.preferred {
+    invariant preferred_score.units == wanted.preferred[..at].sum(each => points(jobs, each, as_of))
+
+    spec need = preference.need.value
+    proof met_and_unmet_add_up(preference.weight, need.months, shortfall(jobs, need, as_of))
     preferred_score += points_for(preference, preferred[at])
   }
 
@@ -189,4 +213,34 @@ pub proof fn every_month_is_accounted_for(jobs: [Job], need: Need, as_of: Start)
   spec finding = measure(jobs, need, as_of)
   claim finding.months_credited.units + finding.months_too_old.units
     == earned(jobs, need.skill, need.related, 0, month_number(as_of) + 1)
+}
+
+// Nobody is placed behind someone who has no more credit than they do in any skill: not by their
+// verdict, their rank or their place among the near misses. As it holds both ways round, the same
+// credit gets the same place, whatever else is in the two histories.
+pub proof fn more_credit_never_ranks_lower(
+  less: [Job],
+  more: [Job],
+  wanted: Criteria,
+  as_of: Start,
+) {
+  require every need in wanted.required { credit(less, need, as_of) <= credit(more, need, as_of) }
+  require every each in wanted.preferred {
+    credit(less, each.need.value, as_of) <= credit(more, each.need.value, as_of)
+  }
+
+  spec behind = assess(less, wanted, as_of)
+  spec ahead = assess(more, wanted, as_of)
+  claim Int(ahead.verdict) <= Int(behind.verdict)  // The best verdict comes first.
+  claim ahead.preferred_score >= behind.preferred_score
+  claim ahead.required_months >= behind.required_months
+  claim ahead.months_short <= behind.months_short
+}
+
+// However long a career in one preferred skill, it can't outweigh what the manager gave that skill.
+// The whole weight takes all of the months.
+pub proof fn a_weight_is_a_ceiling(jobs: [Job], preference: Preference, as_of: Start) {
+  claim 0 <= points(jobs, preference, as_of) <= 100 * preference.weight
+  claim (points(jobs, preference, as_of) == 100 * preference.weight)
+    == reaches(jobs, preference.need.value, as_of, 100)
 }

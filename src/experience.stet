@@ -133,8 +133,22 @@ pub data SkillTotal is Json { skill: Skill, months: Months }
 
 // Each skill of a work history, with its months up to and including `through`. The most come first.
 pub fn totals(jobs: [Job], through: MonthNumber) -> List<SkillTotal> {
+  claim every total in result {
+    total.months.units == earned(jobs, total.skill, [], earliest_month, through + 1)
+  }
+
+  claim every skill: Skill {
+    (any total in result { total.skill == skill }) == any job in jobs { job.skills.has(skill) }
+  }
+
   var skills = Set<Skill>()
-  for job in jobs { skills.extend(job.skills) }
+  for at, job in jobs {
+    invariant every skill: Skill {
+      skills.has(skill) == any done in jobs[..at] { done.skills.has(skill) }
+    }
+
+    skills.extend(job.skills)
+  }
 
   skills
     .map(skill => SkillTotal {
