@@ -163,7 +163,12 @@ Applications is tables.OfMember {
   may_cross = ["opening_id"]
 }
 
-pub fn own_applications(applicant: Applicant) -> sql.Writable<Applications> {
+pub fn own_applications(applicant: Applicant) -> sql.Rows<Applications> {
+  Applications.readable(applicant.user.owner())
+}
+
+// This has to stay the only way to write the table, since main.stet's rules say who may call it.
+pub fn own_applications_to_change(applicant: Applicant) -> sql.Writable<Applications> {
   tables.any_owner_references<Applications>()  // They may apply to any manager's opening.
   Applications.writable(applicant.user.owner())
 }

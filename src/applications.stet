@@ -53,22 +53,44 @@ fn show_application(applicant: Applicant, edit tx: Tx, id: Int) -> Application {
 // Applying again replaces the application with one from the work history as it is now. Returns the
 // opening's id, from which the reply is found.
 fn apply(applicant: Applicant, edit tx: Tx, id: Int) -> Noted<db.NoNote, Int> {
-  opening = error.found(tx.find<Opening>(access.openings(), id))
+  opening = find_opening(edit tx, id)
   if not opening.is_open { fail error.conflict("the opening is closed", code: "closed") }
 
-  jobs = tx.all<Job>("select * from {access.own_jobs(applicant)} order by start_month, entry_order")
-  assessed = assess(jobs, opening.criteria.value, opening.as_of)
+  history = current_history(applicant, edit tx)
+  assessed = assess(history.jobs, opening.criteria.value, opening.as_of)
+  save(applicant, edit tx, id, history, assessed)
+  Noted { note: (), reply: id }
+}
+
+// main.stet has the rule that ties these three together, whichever route calls them. A proof can't
+// see what a statement does, so keep each to its one statement.
+
+fn find_opening(edit tx: Tx, id: Int) -> Opening {
+  error.found(tx.find<Opening>(access.openings(), id))
+}
+
+fn current_history(applicant: Applicant, edit tx: Tx) -> WorkHistory {
+  jobs = access.own_jobs(applicant)
+  WorkHistory { jobs: tx.all<Job>("select * from {jobs} order by start_month, entry_order") }
+}
+
+fn save(
+  applicant: Applicant,
+  edit tx: Tx,
+  opening_id: Int,
+  history: WorkHistory,
+  assessed: Assessment,
+) {
   tx.execute("""
-    insert into {access.own_applications(applicant)} (opening_id, history, assessment)
-    values ({id}, {AsText(WorkHistory { jobs })}, {AsText(assessed)})
+    insert into {access.own_applications_to_change(applicant)} (opening_id, history, assessment)
+    values ({opening_id}, {AsText(history)}, {AsText(assessed)})
     on conflict (applicant_id, opening_id) do update
     set history = excluded.history, assessment = excluded.assessment, submitted_at = now()
     """)
-
-  Noted { note: (), reply: id }
 }
 
 // This works even after the opening has closed.
 fn withdraw(applicant: Applicant, edit tx: Tx, id: Int) {
-  tx.must_change("delete from {access.own_applications(applicant)} where opening_id = {id}")
+  applications = access.own_applications_to_change(applicant)
+  tx.must_change("delete from {applications} where opening_id = {id}")
 }

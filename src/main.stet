@@ -11,10 +11,30 @@ import server/http
 import ./access { Role }
 import ./accounts
 import ./applications
+import ./assessment { assess }
 import ./database
 import ./jobs
 import ./openings
 import ./review
+
+// Every application that's saved has the assessment that its history earns, under the criteria and
+// `as_of` of its own opening. That opening was open, and the history was the applicant's own, in
+// the same transaction.
+claim before applications.save(_, _, opening_id, history, assessed) inside db.change {
+  any applications.find_opening(_, id) returned opening {
+    id == opening_id
+      and opening.is_open
+      and assessed == assess(history.jobs, opening.criteria.value, opening.as_of)
+  }
+}
+
+claim before applications.save(applicant, _, _, history, _) inside db.change {
+  any applications.current_history(owner, _) returned found {
+    identical(owner, applicant) and found == history
+  }
+}
+
+claim never uses access.own_applications_to_change except [applications.save, applications.withdraw]
 
 fn add_routes(edit router: http.Router<Text>) {
   accounts.add_routes(edit router)
