@@ -1,5 +1,6 @@
 // The tables. Every statement in the program is checked against them.
 import server/db
+import server/db_rules
 import server/idempotency_sql
 
 pub type Migrations {}
@@ -81,5 +82,12 @@ pub Migrations is db.Schema {
           alter column entry_order set not null
         """,
     ),
+    // A saved assessment is only right for the criteria and the month that it was worked out from.
+    db_rules.on_update(
+      "opening_keeps_its_terms",
+      "opening",
+      "new.criteria = old.criteria and new.as_of = old.as_of",
+    ),
+    db_rules.on_update("closed_opening_stays_closed", "opening", "old.is_open or not new.is_open"),
   ]
 }

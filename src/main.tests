@@ -237,6 +237,24 @@ test "only its own manager closes an opening" {
   })
 }
 
+test "the database refuses to change an opening's terms, or to reopen it" {
+  with_server(() => {
+    max = add_account("max", "manager")
+    path = "/openings/{post_opening(max).int_at("id")}"
+    expect max.post("{path}/close", "").status() == 204
+    before = max.get(path).body
+
+    with db.Pool = db.new_pool(), db.Db = test_db.of_scene() {
+      expect db.execute("update opening set title = title") succeeds
+      expect db.execute("update opening set as_of = '2027-04'") fails _
+      expect db.execute("update opening set criteria = criteria - 'preferred'") fails _
+      expect db.execute("update opening set is_open = true") fails _
+    }
+
+    expect max.get(path).body == before
+  })
+}
+
 // ## Applications
 
 fn apply_to(applicant: TestClient, opening: Int) -> Reply {
@@ -289,6 +307,25 @@ test "an application keeps its work history until the applicant applies again" {
     expect replaced.text_at("assessment.verdict") == "qualified"
     expect replaced.int_at("history.jobs.size") == 2
     expect ann.get("/applications").int_at("items.size") == 1
+  })
+}
+
+test "a saved history has each skill as it was entered, whatever its characters" {
+  with_server(() => {
+    names = ["null", "a,b", "\{c}", `"d"`, `e\f`, "o'g", "h  i", "é", "日本語", "1"]
+    (max, ann) = (add_account("max", "manager"), sign_up("ann"))
+    job = Job {
+      ..samples.job("2027-01", "", "go"),
+      skills: names.map(name => samples.skill_named(name)),
+    }
+
+    expect ann.post("/jobs", json.encode(job)).status() == 201
+
+    needs = names.map(name => json.object().put("skill", name).put("months", 3).finish())
+    posted = post_opening(max, `{"required":[` + needs.join(",") + "]}")
+    application = apply_to(ann, posted.int_at("id"))
+    expect application.text_at("assessment.verdict") == "qualified"
+    expect application.json_at("history.jobs.0.skills") == json.encode(names)
   })
 }
 
