@@ -7,10 +7,15 @@ import tasks
 import server/access_test { Customer }
 import server/db { Schema }
 import server/request_search
-import server/scenarios { Reply, TestClient, anonymous, as_user, day, kill, start, wait }
+import server/scenarios {
+  Reply, TestClient, anonymous, as_user, day, kill, move_clock, start, wait,
+}
 import server/test_db
 import server/two_worlds
+import ./assessment { Assessment }
+import ./criteria { Criteria }
 import ./history { Job }
+import ./list_model { Action, Career, Lists, Person, Post }
 import ./samples
 
 with scenarios
@@ -363,17 +368,21 @@ test "a closed opening takes no application, but one can still be withdrawn" {
 
 // ## Review
 
-// One field of each item of a list, which is read two to a page.
-fn column(reviewer: TestClient, path: Str, field: Str) -> Text {
-  var values = List<Text>(), after = ""
+// Some fields of each item of a list, which is read two to a page.
+fn rows_of(reviewer: TestClient, path: Str, fields: [Str]) -> List<Text> {
+  var rows = List<Text>(), after = ""
   loop {
     page = json.parse(reviewer.get("{path}?limit=2&after={after}").body)
     for item in page.at("items").items() {
-      values.push("{item.at(field).json()}".replace("\"", ""))
+      rows.push(fields.map(field => "{item.at(field).json()}").join(" ").replace("\"", ""))
     }
 
-    after = page.at("next").opt_text() else return values.join(" ")
+    after = page.at("next").opt_text() else return rows
   }
+}
+
+fn column(reviewer: TestClient, path: Str, field: Str) -> Text {
+  rows_of(reviewer, path, [field]).join(" ")
 }
 
 test "those who qualify are ranked by preferred skills and then by months, and ties share a rank" {
@@ -439,6 +448,121 @@ test "only recruiters and an opening's own manager read its applications" {
     expect max.get("/openings/{opening}/{detail}").body
       == ann.get("/openings/{opening}/application").body
   })
+}
+
+// ## The lists as they change
+
+// Works out each saved assessment again, from nothing but the rows.
+fn expect_saved_assessments_are_earned() {
+  for row in test_db.rows("""
+    select history, criteria, as_of, assessment from application join opening on id = opening_id
+    """) {
+    [work, wanted, as_of, saved] = row.map(value => value else "") else panic("it has four columns")
+    jobs = json.decode<applications.WorkHistory>(work).jobs
+    expect json.decode<Assessment>(saved)
+      == assessment.assess(jobs, json.decode<Criteria>(wanted), samples.month(as_of))
+  }
+}
+
+fn criteria_of(post: Post) -> Text {
+  """
+    \{"required": [\{"skill": "go", "months": {post.go}}],
+    "preferred": [\{"skill": "docker", "months": {post.docker}, "weight": {post.weight}}],
+    "near_miss_percent": {post.near_miss_percent}}
+    """
+}
+
+fn replace_jobs(applicant: TestClient, career: Career) {
+  listed = applicant.get("/jobs")
+  for at in 0..listed.int_at("items.size") {
+    expect applicant.delete("/jobs/{listed.int_at("items.{at}.id")}").status() == 204
+  }
+
+  starts = ["2027-03", "2027-02", "2027-01", "2026-12", "2026-11", "2026-10"]
+  if career.go > 0 { _ = add_job(applicant, starts[career.go - 1], "", "go") }
+  if career.docker > 0 {
+    _ = add_job(applicant, starts[career.docker - 1], "", "docker")
+  }
+}
+
+// Takes each action on the server and in the model, and compares all six lists after each.
+fn follow(actions: [Action]) {
+  with_server(() => {
+    (max, people) = (add_account("max", "manager"), Person.all.map(person => sign_up(person.name)))
+    junior = post_opening(max, criteria_of(:junior)).int_at("id")
+    move_clock(day * 31)
+    ids = [junior, post_opening(max, criteria_of(:senior)).int_at("id")]
+
+    var model = Lists()
+    for action in actions {
+      if action is :edit_jobs(person, career) | :edit_and_apply(person, career, _) {
+        replace_jobs(people[Int(person)], career)
+        model.edit_jobs(person, career)
+      }
+
+      match action {
+        :edit_jobs(_, _) => {}
+        :apply(person, post) | :edit_and_apply(person, _, post) => {
+          expect apply_to(people[Int(person)], ids[Int(post)]).status() == model.apply(person, post)
+        }
+        :withdraw(person, post) => {
+          reply = people[Int(person)].delete("/openings/{ids[Int(post)]}/application")
+          expect reply.status() == model.withdraw(person, post)
+        }
+        :close_senior => {
+          expect max.post("/openings/{ids[Int(Post.senior)]}/close", "").status() == 204
+          model.close_senior()
+        }
+      }
+
+      for post in Post.all {
+        path = "/openings/{ids[Int(post)]}"
+        ranked = ["rank", "name", "preferred_score", "required_months"]
+        expect rows_of(max, "{path}/qualified", ranked) == model.qualified(post)
+        for (list, is_near) in [("near-misses", true), ("unqualified", false)] {
+          expect rows_of(max, "{path}/{list}", ["name", "months_short"])
+            == model.short(post, is_near)
+        }
+      }
+
+      expect_saved_assessments_are_earned()
+    }
+  })
+}
+
+test "each applicant moves from list to list, and the ranks close up behind them" {
+  post = each(Post.all)
+  follow([
+    :edit_and_apply(:ann, Career { go: 6, docker: 2 }, post),
+    :edit_and_apply(:bo, Career { go: 5, docker: 1 }, post),
+    :edit_and_apply(:cy, Career { go: 5, docker: 1 }, post),
+    :edit_and_apply(:di, Career { go: 6, docker: 0 }, post),
+    :edit_and_apply(:ed, Career { go: 3, docker: 2 }, post),
+    :edit_jobs(:ann, Career { go: 3, docker: 2 }),
+    :apply(:ann, post),                                        // from first place to a near miss
+    :withdraw(:cy, post),                                      // out of a tie
+    :edit_and_apply(:ann, Career { go: 1, docker: 2 }, post),  // on to unqualified
+    :edit_and_apply(:ed, Career { go: 5, docker: 1 }, post),   // up into a tie
+    :apply(:cy, post),
+    :edit_and_apply(:ann, Career { go: 6, docker: 1 }, post),  // and back to first place
+    :close_senior,
+    :withdraw(:ann, post),
+    :withdraw(:ann, post),
+    :apply(:ann, post),
+  ])
+}
+
+type Actions = List<Action> where it.size <= 16
+
+// Everyone has applied to both openings before the actions begin, so that they have lists to
+// change.
+test "the lists agree with the model" (careers: [Career; 5], actions: Actions) {
+  set_time_limit(5m)
+  first = Person.all.flat_map(person => {
+    [Action.edit_and_apply(person, careers[Int(person)], :junior), :apply(person, :senior)]
+  })
+
+  follow(first + actions)
 }
 
 // ## Races, faults and every route at once
