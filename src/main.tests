@@ -565,6 +565,21 @@ test "the lists agree with the model" (careers: [Career; 5], actions: Actions) {
   follow(first + actions)
 }
 
+test "a withdrawal between two pages makes nobody else go missing" {
+  with_server(() => {
+    opening = new_opening()
+    twins =
+      ["ann", "bo", "cy", "di"].map(name => applied(opening, name, [("2020-01", "", "go sql")]))
+    (rita, path) = (add_account("rita", "recruiter"), "/openings/{opening}/qualified?limit=2")
+    first = rita.get(path)
+    expect first.text_at("items.1.name") == "cy"
+
+    expect twins[2].delete("/openings/{opening}/application").status() == 204
+    second = rita.get("{path}&after={first.text_at("next")}")
+    expect second.text_at("items.0.name") == "bo" and second.text_at("items.1.name") == "ann"
+  })
+}
+
 // ## Races, faults and every route at once
 
 test "applicants who apply at once, and twice over, are each listed once" {
@@ -595,6 +610,36 @@ test "an application that races the closing is listed exactly if it was accepted
   })
 }
 
+test "an application that races an edit and a withdrawal is whole, and on one list at most" {
+  set_time_limit(5m)
+  with_server(() => {
+    (opening, rita) = (new_opening(), add_account("rita", "recruiter"))
+    ann = applied(opening, "ann", [])
+    id = add_job(ann, "2025-07", "", "go sql")
+    statuses = simulate(only: [], () => tasks.map_index(3, i => match i {
+      0 => apply_to(ann, opening).status()
+      1 => ann.put("/jobs/{id}", job_json("2020-01", "", "go sql")).status()
+      else => ann.delete("/openings/{opening}/application").status()
+    }))
+
+    expect_saved_assessments_are_earned()
+    lists = ["qualified", "near-misses", "unqualified"].map(list => {
+      column(rita, "/openings/{opening}/{list}", "name")
+    })
+
+    own = ann.get("/openings/{opening}/application")
+    if own.status() == 404 {
+      // It's 409 already_done if the withdrawal came between saving and replying.
+      expect statuses == [200, 200, 204] or statuses == [409, 200, 204]
+      expect lists == ["", "", ""]
+    } else {
+      is_edited = own.text_at("history.jobs.0.start") == "2020-01"
+      expect statuses == [200, 200, 204]
+      expect lists == if is_edited { ["ann", "", ""] } else { ["", "ann", ""] }
+    }
+  })
+}
+
 test "whatever fails, applying again leaves one whole application" {
   set_time_limit(5m)
   with_server(() => {
@@ -606,6 +651,7 @@ test "whatever fails, applying again leaves one whole application" {
     saved = test_db.rows("select verdict, jsonb_array_length(history -> 'jobs') from application")
     expect saved == [["qualified", "2"]]
       or (saved == [["unqualified", "1"]] and reply.end is not :status(200))
+    expect_saved_assessments_are_earned()
   })
 }
 
