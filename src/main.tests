@@ -429,6 +429,25 @@ test "near misses have a list of their own, closest first, with what each lacks"
   })
 }
 
+test "a manager's own share decides who is a near miss, to the month" {
+  percent = each(1, 50, 76, 99)
+  with_server(() => {
+    max = add_account("max", "manager")
+    criteria = `{"required":[{"skill":"go","months":100}],"near_miss_percent":` + "{percent}}"
+    opening = post_opening(max, criteria).int_at("id")
+    expect max.get("/openings/{opening}").int_at("criteria.near_miss_percent") == percent
+
+    for (name, months) in [("all", 100), ("share", percent), ("under", percent - 1)] {
+      start = samples.month("2027-03").plus_months(1 - months) else panic("it's in range")
+      _ = applied(opening, name, if months == 0 { [] } else { [("{start}", "", "go")] })
+    }
+
+    expect column(max, "/openings/{opening}/qualified", "name") == "all"
+    expect column(max, "/openings/{opening}/near-misses", "name") == "share"
+    expect column(max, "/openings/{opening}/unqualified", "name") == "under"
+  })
+}
+
 test "only recruiters and an opening's own manager read its applications" {
   with_server(() => {
     (max, mia) = (add_account("max", "manager"), add_account("mia", "manager"))
@@ -577,6 +596,162 @@ test "a withdrawal between two pages makes nobody else go missing" {
     expect twins[2].delete("/openings/{opening}/application").status() == 204
     second = rita.get("{path}&after={first.text_at("next")}")
     expect second.text_at("items.0.name") == "bo" and second.text_at("items.1.name") == "ann"
+  })
+}
+
+// ## Limits
+// Each is tried at its edge, and one past it.
+
+// A JSON list of `count` items, in which each # is the item's number.
+fn numbered(item: Str, count: Int) -> Text {
+  "[{List.filled_by(count, n => item.replace("#", "{n}")).join(",")}]"
+}
+
+fn row_counts() -> List<List<Text?>> {
+  test_db.rows(
+    "select (select count(*) from account), (select count(*) from job), count(*) from opening"
+  )
+}
+
+// Sends the body with each value in place of its $. Those that fit are saved, and no others.
+fn expect_limit(client: TestClient, path: Str, body: Str, fits: [Text], too_far: [Text]) {
+  for value in fits {
+    expect client.post(path, body.replace("$", value)).status() == 201
+  }
+
+  saved = row_counts()
+  for value in too_far {
+    expect client.post(path, body.replace("$", value)).status() == 400
+  }
+
+  expect saved == row_counts()
+}
+
+// The letter takes two bytes, and the limits count characters.
+fn expect_text_limit(client: TestClient, path: Str, body: Str, most: Int) {
+  expect_limit(client, path, body, ["é", "é".repeat(most)], ["", "é".repeat(most + 1)])
+}
+
+fn expect_range(client: TestClient, path: Str, body: Str, least: Int, most: Int) {
+  expect_limit(client, path, body, ["{least}", "{most}"], ["{least - 1}", "{most + 1}"])
+}
+
+test "names and jobs have their limits" {
+  with_server(() => {
+    expect_text_limit(anonymous(), "/applicants", `{"name":"$"}`, 200)
+    expect_text_limit(admin(), "/accounts", `{"name":"$","role":"manager"}`, 200)
+
+    ann = sign_up("ann")
+    job = `{"employer":"Acme","title":"Engineer","start":"2025-01","skills":["go"]}`
+    expect_text_limit(ann, "/jobs", job.replace("Acme", "$"), 200)
+    expect_text_limit(ann, "/jobs", job.replace("Engineer", "$"), 200)
+    expect_text_limit(ann, "/jobs", job.replace("go", "$"), 60)
+    expect_limit(
+      ann,
+      "/jobs",
+      job.replace("2025-01", "$"),
+      ["1940-01", "2027-03"],
+      ["1939-12", "2027-04"],
+    )
+    expect_limit(
+      ann,
+      "/jobs",
+      job.replace(`["go"]`, "$"),
+      [numbered(`"s#"`, 50)],
+      [numbered(`"s#"`, 51)],
+    )
+  })
+}
+
+fn opening_with(criteria: Str) -> Text { `{"title":"Engineer","criteria":{` + criteria + "}}" }
+
+test "an opening has its limits" {
+  with_server(() => {
+    (max, go) = (add_account("max", "manager"), `"required":[{"skill":"go","months":1}]`)
+    expect_text_limit(max, "/openings", opening_with(go).replace("Engineer", "$"), 200)
+    expect_range(max, "/openings", opening_with(go + `,"near_miss_percent":$`), 1, 99)
+
+    weighted = go + `,"preferred":[{"skill":"c","months":1,"weight":$}]`
+    expect_range(max, "/openings", opening_with(weighted), 1, 100)
+
+    need = `{"skill":"s#","months":1}`
+    for lists in [`"required":$`, go + `,"preferred":$`] {
+      expect_limit(
+        max,
+        "/openings",
+        opening_with(lists),
+        [numbered(need, 30)],
+        [numbered(need, 31)],
+      )
+    }
+  })
+}
+
+test "a need has the same limits, whether it's required or preferred" {
+  lists = each(`"required":[NEED]`, `"required":[{"skill":"go","months":1}],"preferred":[NEED]`)
+  with_server(() => {
+    (max, body) = (add_account("max", "manager"), opening_with(lists))
+    expect_text_limit(max, "/openings", body.replace("NEED", `{"skill":"$","months":1}`), 60)
+
+    of_c = body.replace("NEED", `{"skill":"c",FIELDS}`)
+    for (fields, least, most) in [
+      (`"months":$`, 1, 1200),
+      (`"months":1,"within_months":$`, 1, 1200),
+      (`"months":$,"within_months":12`, 1, 12),
+      (`"months":1,"related":[{"skill":"d","percent":$}]`, 1, 99),
+    ] {
+      expect_range(max, "/openings", of_c.replace("FIELDS", fields), least, most)
+    }
+
+    (with_related, other) =
+      (of_c.replace("FIELDS", `"months":1,"related":$`), `{"skill":"s#","percent":5}`)
+    expect_limit(
+      max,
+      "/openings",
+      with_related,
+      [numbered(other, 20)],
+      [
+        numbered(other, 21),
+        numbered(`{"skill":"d","percent":5}`, 2),
+        numbered(`{"skill":"C","percent":5}`, 1),
+      ],
+    )
+  })
+}
+
+test "a page has up to 100 items" {
+  with_server(() => {
+    (max, ann) = (add_account("max", "manager"), sign_up("ann"))
+    opening = post_opening(max).int_at("id")
+    for (client, path) in [
+      (admin(), "/accounts"),
+      (ann, "/openings"),
+      (ann, "/applications"),
+      (max, "/openings/{opening}/qualified"),
+      (max, "/openings/{opening}/near-misses"),
+      (max, "/openings/{opening}/unqualified"),
+    ] {
+      expect [1, 100, 0, 101].map(limit => client.get("{path}?limit={limit}").status())
+        == [200, 200, 400, 400]
+    }
+  })
+}
+
+test "one address signs up 300 applicants in an hour, even if the last few come at once" {
+  set_time_limit(2m)
+  with_server(() => {
+    new = anonymous().new_request("POST", "/applicants", `{"name":"ann"}`)
+    for _ in 0..298 { expect new.send().status() == 201 }
+    expect tasks.map_index(4, _ => new.send().status()).sorted() == [201, 201, 429, 429]
+    expect test_db.rows("select count(*) from account where role = 'applicant'") == [["300"]]
+
+    // An admin can still add one.
+    expect add_account("bo", "applicant").get("/me").status() == 200
+
+    wait(59m)
+    expect new.send().status() == 429
+    wait(2m)
+    expect new.send().status() == 201
   })
 }
 
