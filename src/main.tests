@@ -833,10 +833,16 @@ test "whatever fails, applying again leaves one whole application" {
 // Each applicant is a customer, whom the staff serve.
 fn set_up_applicant(name: Str) -> Customer {
   (manager, applicant) = (add_account("max", "manager"), sign_up(name))
-  job = json.encode(Job { ..samples.job("2020-01", "2026-12", "go sql {name}"), employer: name })
+  job = json.encode(Job {
+    ..samples.job("2020-01", "2026-12", "go sql {name}"),
+    employer: "{name} and sons",
+  })
+
   _ = applicant.put("/jobs/{applicant.post("/jobs", job).int_at("id")}", job)
 
-  related = `[{"skill":"c","percent":20},{"skill":"rust","percent":50}]`
+  // To send two related skills, the access test repeats the first. It only gives the copy a new
+  // text if this one has the customer's name in it, and a skill that's named twice is refused.
+  related = json.encode([samples.related("{name} c", 20), samples.related("{name} rust", 50)])
   criteria = `{"required":[{"skill":"go","months":1,"related":` + related + "}]}"
   _ = manager.post("/openings/{post_opening(manager, criteria).int_at("id")}/close", "")
 
@@ -847,9 +853,16 @@ fn set_up_applicant(name: Str) -> Customer {
   }
 
   _ = applicant.get("/applications?after={applicant.get("/applications?limit=1").text_at("next")}")
+  staff: List<TestClient> = [admin(), manager, add_account("rita", "recruiter")]
   Customer {
     people: [applicant],
-    staff: [admin(), manager, add_account("rita", "recruiter")],
+    staff,
+    never_changes: [
+      (staff, "select * from application order by applicant_id, opening_id"),
+      (staff, "select * from job order by id"),
+      ([applicant], "select * from opening order by id"),
+    ],
+    never_sees: [([admin()], "select employer from job")],
     staff_only: [
       "/accounts/*",
       "POST /openings",
@@ -863,10 +876,10 @@ fn set_up_applicant(name: Str) -> Customer {
 }
 
 // This finds each route by itself, including any that's added later, and fails if one applicant can
-// see or change another's data.
+// see or change another's data. Nor may staff change it, or an admin see it.
 test "each route keeps applicants apart" {
   set_time_limit(5m)
-  access_test.run(with_server, set_up_applicant, [
+  access_test.run(with_server, set_up_applicant, read_rows: test_db.rows, except: [
     :shared("GET /openings"),
     :shared("GET /openings/:id"),
     :shared_input("PUT /openings/:id/application", "id"),
