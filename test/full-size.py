@@ -1,8 +1,10 @@
 #!/usr/bin/env python3
-# Runs the built server with hundreds of applicants at once, and then with the largest work history
-# and criteria that it allows.
+# Runs the built server with hundreds of applicants at once, and compares its lists with plain models.
+# Then it tries the limit on sign-ups, and the largest work history and criteria that it allows.
 import json, os, random, subprocess, time, urllib.error, urllib.request
 from concurrent.futures import ThreadPoolExecutor
+from fractions import Fraction
+from math import floor
 
 ADMIN = "the-admin-token-for-this-script"
 
@@ -41,10 +43,10 @@ def add_account(name, role):
     return call(ADMIN, "POST", "/accounts", {"name": name, "role": role})
 
 
-def whole_list(token, path):
+def whole_list(token, path, limit=100):
     items, after = [], ""
     while after is not None:
-        page = call(token, "GET", f"{path}?after={after}")
+        page = call(token, "GET", f"{path}?limit={limit}&after={after}")
         items += page["items"]
         after = page.get("next")
     return items
@@ -79,6 +81,115 @@ def hundreds_of_applicants(manager):
         rows = whole_list(manager, f"/openings/{opening}/{name}")
         short = sorted((40 - m, id) for id, m in months.items() if m in span)
         assert [(row["lacks"][0]["months_short"], row["applicant_id"]) for row in rows] == short
+
+
+# Two required and two preferred skills. The jobs have few lengths, so many applicants tie.
+MIXED = {
+    "required": [
+        {"skill": "go", "months": 24, "within_months": 36, "related": [{"skill": "rust", "percent": 35}]},
+        {"skill": "sql", "months": 12},
+    ],
+    "preferred": [
+        {"skill": "docker", "months": 7, "weight": 10},
+        {"skill": "aws", "months": 9, "within_months": 12, "weight": 3},
+    ],
+    "near_miss_percent": 60,
+}
+LENGTHS = {"go": [12, 24, 48], "rust": [0, 36], "sql": [8, 12, 12, 100], "docker": [0, 2, 9], "aws": [0, 4, 30]}
+
+
+# `held` has the number of months for which each skill has been used, up to the opening's month.
+def credit(held, need):
+    rates = {need["skill"]: 100, **{r["skill"]: r["percent"] for r in need.get("related", [])}}
+    best = [max(rates[s] * (ago < held[s]) for s in rates) for ago in range(need.get("within_months", 100))]
+    return Fraction(sum(best), 100)
+
+
+def expected_lists(histories):
+    passed, near, far = [], [], []
+    for id, held in histories.items():
+        found = [(need, credit(held, need)) for need in MIXED["required"]]
+        lacks = [(need["skill"], need["months"] - has) for need, has in found if has < need["months"]]
+        if lacks:
+            is_near = all(100 * has >= MIXED["near_miss_percent"] * need["months"] for need, has in found)
+            (near if is_near else far).append((sum(short for _, short in lacks), id, lacks))
+        else:
+            shares = [p["weight"] * min(credit(held, p) / p["months"], 1) for p in MIXED["preferred"]]
+            score = Fraction(sum(floor(100 * share) for share in shares), 100)
+            passed.append((score, sum(has for _, has in found), id))
+
+    ranked = [(1 + sum(other[:2] > row[:2] for other in passed), *row) for row in sorted(passed, reverse=True)]
+    return ranked, sorted(near), sorted(far)
+
+
+def compare_lists(manager, path, histories):
+    def exact(number):
+        return Fraction(str(number))
+
+    ranked, near, far = expected_lists(histories)
+    assert min(map(len, (ranked, near, far))) > 20, "a list is too short to show much"
+    assert any(ranked[at - 1][0] == ranked[at][0] for at in range(7, len(ranked), 7)), "no page ends in a tie"
+
+    for limit in (7, 100):
+        assert ranked == [
+            (row["rank"], exact(row["preferred_score"]), exact(row["required_months"]), row["applicant_id"])
+            for row in whole_list(manager, f"{path}/qualified", limit)
+        ]
+        for name, expected in [("near-misses", near), ("unqualified", far)]:
+            assert expected == [
+                (
+                    exact(row["months_short"]),
+                    row["applicant_id"],
+                    [(lack["skill"], exact(lack["months_short"])) for lack in row["lacks"]],
+                )
+                for row in whole_list(manager, f"{path}/{name}", limit)
+            ]
+
+
+def ranking_by_preferred_skills(manager):
+    opening = call(manager, "POST", "/openings", {"title": "Mixed", "criteria": MIXED})
+    path = f"/openings/{opening['id']}"
+    year, month = map(int, opening["as_of"].split("-"))
+
+    def apply(account, seed):
+        rng, token = random.Random(seed), account["token"]
+        held = {skill: rng.choice(lengths) for skill, lengths in LENGTHS.items()}
+        for job in call(token, "GET", "/jobs")["items"]:
+            call(token, "DELETE", f"/jobs/{job['id']}")
+        for skill in filter(held.get, held):
+            first = year * 12 + month - held[skill]
+            start = f"{first // 12}-{first % 12 + 1:02}"
+            call(token, "POST", "/jobs", {"employer": "Acme", "title": "Dev", "start": start, "skills": [skill]})
+        call(token, "PUT", f"{path}/application")
+        return account["id"], held
+
+    accounts = [add_account(f"n{n}", "applicant") for n in range(500)]
+    with ThreadPoolExecutor(16) as pool:
+        histories = dict(pool.map(apply, accounts, range(500)))
+        compare_lists(manager, path, histories)
+
+        # A fifth of them withdraw, while another fifth apply again with other jobs.
+        withdrawals = []
+        reapplications = []
+        for n in range(0, 500, 5):
+            withdrawals.append(pool.submit(call, accounts[n]["token"], "DELETE", f"{path}/application"))
+            reapplications.append(pool.submit(apply, accounts[n + 1], 500 + n))
+            del histories[accounts[n]["id"]]
+        assert all(done.result() is None for done in withdrawals)
+        histories.update(done.result() for done in reapplications)
+        compare_lists(manager, path, histories)
+
+
+# The server's cores have to share one count.
+def sign_up_limit():
+    def sign_up(_):
+        try:
+            return call("", "POST", "/applicants", {"name": "ann"})["role"]
+        except AssertionError as e:
+            assert ": 429 " in str(e), e
+
+    with ThreadPoolExecutor(16) as pool:
+        assert list(pool.map(sign_up, range(320))).count("applicant") == 300
 
 
 def largest_inputs(manager):
@@ -121,6 +232,8 @@ try:
     wait_until_up()
     manager = add_account("max", "manager")["token"]
     hundreds_of_applicants(manager)
+    ranking_by_preferred_skills(manager)
+    sign_up_limit()
     largest_inputs(manager)
 finally:
     server.terminate()
