@@ -88,6 +88,16 @@ test "a new token ends the last one" {
   })
 }
 
+test "any account's token can be replaced, and no other account's ends with it" {
+  role = each("applicant", "manager", "recruiter", "admin")
+  with_server(() => {
+    clients = ["ann", "bo", "cy"].map(name => add_account(name, role))
+    token = admin().post("/accounts/{id_of(clients[1])}/token", "").text_at("token")
+    expect clients.map(client => client.get("/me").status()) == [200, 401, 200]
+    expect with_token("bo", token).get("/me").text_at("role") == role
+  })
+}
+
 // ## Work histories
 
 fn job_json(start: Str, end: Str, skills: Str) -> Text {
@@ -139,6 +149,24 @@ test "jobs are listed by start and then as entered, even those from before ids w
       expect listed.text_at("items.{at}.skills.0") == skill
       expect application.text_at("history.jobs.{at}.skills.0") == skill
     }
+  })
+}
+
+test "an edit replaces every field of one job, and leaves the others alone" {
+  with_server(() => {
+    ann = sign_up("ann")
+    ids = ["2020-01", "2021-01", "2022-01"].map(start => add_job(ann, start, "2023-01", "go"))
+    before = ann.get("/jobs")
+    fields = `"employer":"Initech","title":"Lead","start":"2021-02","skills":["c","sql"]`
+    expect ann.put("/jobs/{ids[1]}", "\{{fields}}").status() == 200
+
+    after = ann.get("/jobs")
+    expect after.json_at("items.1") == "\{\"id\":{ids[1]},{fields}}"
+    for other in ["items.0", "items.2"] { expect after.json_at(other) == before.json_at(other) }
+
+    expect ann.delete("/jobs/{ids[1]}").status() == 204
+    expect ann.get("/jobs").json_at("items")
+      == "[{before.json_at("items.0")},{before.json_at("items.2")}]"
   })
 }
 
@@ -239,6 +267,15 @@ test "only its own manager closes an opening" {
     expect max.post("/openings/{id}/close", "").status() == 204
     expect mia.get("/openings?is_open=true").int_at("items.size") == 0
     expect mia.get("/openings").int_at("items.size") == 1
+  })
+}
+
+test "closing an opening leaves the manager's others open" {
+  with_server(() => {
+    max = add_account("max", "manager")
+    ids = List.filled_by(3, _ => post_opening(max).int_at("id"))
+    expect max.post("/openings/{ids[1]}/close", "").status() == 204
+    expect column(max, "/openings", "is_open") == "true false true"
   })
 }
 
@@ -550,13 +587,15 @@ fn follow(actions: [Action]) {
 }
 
 test "each applicant moves from list to list, and the ranks close up behind them" {
-  post = each(Post.all)
+  (post, other) = each((Post.junior, Post.senior), (Post.senior, Post.junior))
   follow([
     :edit_and_apply(:ann, Career { go: 6, docker: 2 }, post),
     :edit_and_apply(:bo, Career { go: 5, docker: 1 }, post),
     :edit_and_apply(:cy, Career { go: 5, docker: 1 }, post),
     :edit_and_apply(:di, Career { go: 6, docker: 0 }, post),
     :edit_and_apply(:ed, Career { go: 3, docker: 2 }, post),
+    :apply(:ann, other),  // Nothing that follows may touch these two.
+    :apply(:cy, other),
     :edit_jobs(:ann, Career { go: 3, docker: 2 }),
     :apply(:ann, post),                                        // from first place to a near miss
     :withdraw(:cy, post),                                      // out of a tie
