@@ -13,6 +13,9 @@ pub fn month_number(month: YearMonth) -> MonthNumber { month.year * 12 + month.m
 pub proof fn months_are_numbered_in_order(a: YearMonth, b: YearMonth) {
   claim (month_number(a) < month_number(b))
     == (a.year < b.year or (a.year == b.year and a.month < b.month))
+
+  // The code and its claims both count months by these numbers, so no number may be skipped.
+  claim if b.year == a.year and b.month == a.month + 1 { month_number(b) == month_number(a) + 1 }
   claim if a.month == 12 and b.month == 1 and b.year == a.year + 1 {
     month_number(b) == month_number(a) + 1
   }
