@@ -81,21 +81,50 @@ most 100). A write may have an `idempotency-key` header, unless it makes a token
 **Proved,** for every work history and all criteria, of the code that makes an assessment:
 - A calendar month earns what its best job does, so it never counts twice. Listing more jobs never
   lowers anyone's credit, and neither their order nor a repeated job changes it.
-- Each required skill's credit is exactly that of the months in its window.
+- Every number that's shown for a required or a preferred skill is exact: the months credited, from
+  related skills, too old and short. All work up to `as_of` is either credited or shown as too old.
 - An applicant qualifies exactly when every required skill has its months, and is a near miss exactly
   when they don't qualify but every one has the stated share. Preferred skills never change a
   verdict, and someone who never used a required skill or a related one is always unqualified.
-- The lacks are exactly the required skills that are short, each with its exact shortfall.
+- The lacks are exactly the required skills that are short, and the total `months_short` is theirs.
+- `preferred_score` and `required_months` are exact, and no skill scores more than its weight. Someone
+  with at least as much credit as another in every skill never has a worse verdict, a lower score or
+  more months short.
+- The totals behind `GET /experience` have just the history's skills, each with its exact months.
+
+**Proved** for every route, including any that's added later (the claims are in src/main.stet):
+- An application is only saved with the assessment that its history earns, under its own opening's
+  criteria and `as_of`. In the same transaction, that opening was found open, and that history was
+  read for the same applicant.
+
+**Where the proofs stop:**
+- They don't see what a SQL statement does. So it's only tested that the three behind the last rule
+  read the right opening, read the right jobs and store what they're given.
+- They're about calls that return, and don't say that a request is accepted, or what its reply shows.
+- They take two skills to be the same if their keys are. Making a key from a name is only tested.
+- They cover what this build saves. If a later one changes how people are assessed, the applications
+  that are already saved keep their assessments.
 
 **Only tested:**
-- The preferred score, the totals, and the months shown as related or too old, against a plain model.
-- Matching skills by name, the list of totals by skill, and that the routes give the proved code the
-  right history and criteria, save its answer and show it.
-- The lists, their order and their ranks, which are SQL, with 500 applicants on the built server.
-- That applicants see only their own assessments and histories. Every route is tried as another
-  applicant, and a statement can only reach a table through src/access.stet.
+- Privacy. Scenes are played twice, with a difference in one applicant's history and application.
+  Other applicants and a stranger then try every route, and must get the same bytes, refusals
+  included. Every route is also tried on another applicant's records. Nothing checks how long a reply
+  takes, and account ids do show how many accounts there are.
+- The lists, their order and their ranks, which are SQL. They're compared with a model after each
+  step as people apply, withdraw and apply again. On the built server that's done for 500 applicants,
+  with preferred scores and ties across pages.
+- That what's in the database agrees, by working out each saved assessment again from its rows.
+- Who may use each route, and the order of jobs and of the totals by skill.
+- Each size and range in NOTES.md, at its edge and one past it, and the limit on sign-ups.
 - Requests that race, lost replies and crashes, and the largest history and criteria.
 
-**Checked as it's built:** no statement changes an opening's criteria or its `as_of`.
+**Checked as it's built:** a statement can only reach a table through src/access.stet. Only saving
+and withdrawing can use its function for changing applications, and no statement changes an opening's
+criteria or its `as_of`.
 
-**Checked at run time:** the ranges of dates, sizes and criteria, as they come in.
+**Checked at run time:**
+- By the database, whoever writes to it: an opening's criteria and `as_of` never change, a closed one
+  stays closed, and an applicant has at most one application to an opening, with one verdict.
+- The ranges of dates, sizes and criteria, as they come in.
+- The limit on sign-ups. It's counted in memory, so each copy of the server has its own count, and a
+  restart clears it.
