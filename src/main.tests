@@ -371,6 +371,17 @@ test "a saved history has each skill as it was entered, whatever its characters"
   })
 }
 
+test "a skill that's pasted from a document earns the same as one that's typed" {
+  pasted = each("Machine\u{a0}learning", "Machine  learning", "Machine learning\u{200b}")
+  with_server(() => {
+    (max, ann) = (add_account("max", "manager"), sign_up("ann"))
+    posted = post_opening(max, `{"required":[{"skill":"Machine learning","months":12}]}`)
+    job = `{"employer":"Acme","title":"Engineer","start":"2020-01","skills":["$"]}`
+    expect ann.post("/jobs", job.replace("$", pasted)).status() == 201
+    expect apply_to(ann, posted.int_at("id")).text_at("assessment.verdict") == "qualified"
+  })
+}
+
 test "the same history gets the same assessment, however late it's sent" {
   with_server(() => {
     opening = new_opening()
