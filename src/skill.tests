@@ -1,0 +1,45 @@
+// Which names are one skill. The proofs take that as given, so it's tested here.
+import ./samples { skill_named }
+
+// The characters that Unicode lists under a property's name.
+fn chars_with(property: Str) -> List<Char> {
+  bounds = unicode.property_ranges(property) else panic("that's a property")
+  var chars = List<Char>()
+  for range in bounds.chunks(2) {
+    for code in range[0]..=range[1] { chars.push(Char.of(u32(code)) else continue) }
+  }
+
+  chars
+}
+
+test "a character that can't be seen never makes another skill" {
+  for hidden in chars_with("Default_Ignorable_Code_Point") {
+    for name in ["{hidden}Café 2", "Cafe{hidden}\u{301} 2", "Café {hidden} 2", "Café 2 {hidden}"] {
+      expect skill_named(name).key == "café 2"
+    }
+  }
+}
+
+test "nor does the kind or the number of the spaces between words" {
+  spaces = chars_with("Space_Separator")
+  for space in spaces {
+    expect skill_named("a{space}b").key == "a b"
+    for other in spaces {
+      expect skill_named("{other}a{space}{other}b{space}").key == "a b"
+    }
+  }
+}
+
+expect skill_named(each("Objective-C", "Objective\u{2010}C", "Objective\u{2011}C")).key
+  == "objective-c"
+
+test "whatever can be seen still tells two skills apart" {
+  hidden = Set.of(chars_with("Default_Ignorable_Code_Point") + chars_with("White_Space"))
+  for code in 0x21..0x2_0000 {
+    seen = Char.of(u32(code)) else continue
+    if hidden.has(seen) or seen is '\u{2010}' | '\u{2011}' { continue }
+    expect skill_named("c{seen}").key == unicode.name_key("c{seen}")
+  }
+}
+
+expect skill_named("a b") != skill_named(each("ab", "a-b"))
