@@ -41,7 +41,8 @@ Ann has 18 months of Go, and half credit for the 5 months of Rust that don't ove
 
 ## How applicants are screened
 - **Months.** A job covers the calendar months from `start` to `end`, both included. One with no
-  `end` is still held. Skills are matched by name, ignoring case.
+  `end` is still held. Skills are matched by name, ignoring case, invisible characters, and the kind
+  of space or hyphen. Several spaces count as one.
 - **Credit.** A month earns 1 toward a skill if any job in it used that skill. Otherwise it earns the
   highest `percent` among the `related` skills that were used in it. Nothing is rounded.
 - **Recency.** Months count up to and including the opening's `as_of`, the month in which it was

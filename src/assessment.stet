@@ -200,8 +200,7 @@ pub proof fn preferred_skills_never_decide(jobs: [Job], a: Criteria, b: Criteria
 pub proof fn a_missing_skill_rules_out(jobs: [Job], wanted: Criteria, need: Need, as_of: Start) {
   require wanted.required.has(need)
   require every job in jobs {
-    not job.skills.has(need.skill)
-      and every other in need.related { not job.skills.has(other.skill) }
+    not job.uses(need.skill) and every other in need.related { not job.uses(other.skill) }
   }
 
   claim assess(jobs, wanted, as_of).verdict == :unqualified
@@ -235,6 +234,26 @@ pub proof fn more_credit_never_ranks_lower(
   claim ahead.preferred_score >= behind.preferred_score
   claim ahead.required_months >= behind.required_months
   claim ahead.months_short <= behind.months_short
+
+  prove every each in wanted.preferred {
+    points(less, each, as_of) <= points(more, each, as_of)
+  } by {
+    more_credit_never_scores_less(less, more, each, as_of)
+  }
+
+  prove every need in wanted.required {
+    shortfall(more, need, as_of) <= shortfall(less, need, as_of)
+  }
+}
+
+proof fn more_credit_never_scores_less(
+  less: [Job],
+  more: [Job],
+  preference: Preference,
+  as_of: Start,
+) {
+  require credit(less, preference.need.value, as_of) <= credit(more, preference.need.value, as_of)
+  claim points(less, preference, as_of) <= points(more, preference, as_of)
 }
 
 // However long a career in one preferred skill, it can't outweigh what the manager gave that skill.

@@ -13,9 +13,7 @@ pub data Need {
   months: MonthCount,
   within_months: MonthCount? = none,
   related: RelatedSkills = [],
-}
-  where months <= (within_months else months), "can't need more months than within_months",
-    are_distinct([skill] + related.map(other => other.skill)), "can't name a skill twice"
+} where months <= (within_months else months), "can't need more months than within_months"
 
 pub type Weight = Int where 1 <= it <= 100
 
@@ -25,12 +23,23 @@ pub data Preference { need: Flat<Need>, weight: Weight = 1 }
 pub type Required = List<Need> where 1 <= it.size <= 30, "must have 1 to 30 skills"
 pub type Preferred = List<Preference> where it.size <= 30, "can't have more than 30 skills"
 
-// A skill may be in both lists, as when 24 months are required and 60 are preferred. Twice in one
-// list, its months would count twice in the ranking.
 pub data Criteria { required: Required, preferred: Preferred = [], near_miss_percent: Percent = 75 }
-  where are_distinct(required.map(need => need.skill)), "can't require a skill twice",
-    are_distinct(preferred.map(each => each.need.value.skill)), "can't prefer a skill twice"
-
 pub Criteria is Json { is_saved = true }
 
-fn are_distinct(skills: [Skill]) -> Bool { Set.of(skills).size == skills.size }
+// A skill may be in both lists, as when 24 months are required and 60 are preferred. Twice in one
+// list, its months would count twice in the ranking.
+//
+// Saved criteria aren't held to this. Two names that an earlier build told apart may be one skill
+// now, and their opening still has to load.
+pub type NewCriteria = Criteria
+  where are_distinct(it.required.map(need => need.skill)), "can't require a skill twice",
+    are_distinct(it.preferred.map(each => each.need.value.skill)), "can't prefer a skill twice",
+    it.needs().all(need => are_distinct(need.skills())), "can't relate a skill twice, or to itself"
+
+fn Criteria.needs(self) -> List<Need> { @required + @preferred.map(each => each.need.value) }
+
+fn Need.skills(self) -> List<Skill> { [@skill] + @related.map(other => other.skill) }
+
+fn are_distinct(skills: [Skill]) -> Bool {
+  Set.of(skills.map(skill => skill.key)).size == skills.size
+}

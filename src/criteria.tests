@@ -1,7 +1,8 @@
 const go: Str = `{"skill":"go","months":12}`
 
 fn is_accepted(required: Str, preferred: Str = "") -> Bool {
-  json.try_decode<Criteria>("\{\"required\":[{required}],\"preferred\":[{preferred}]}") is not none
+  json.try_decode<NewCriteria>("\{\"required\":[{required}],\"preferred\":[{preferred}]}")
+    is not none
 }
 
 test "sound criteria are accepted" {
@@ -18,6 +19,7 @@ test "criteria that are empty, ambiguous or can't be met are refused" {
       `{"skill":"go","months":0}`,
       `{"skill":"go","months":13,"within_months":12}`,
       `{"skill":"go","months":1},{"skill":"GO","months":2}`,
+      `{"skill":"a b","months":1},{"skill":"a  b","months":2}`,
       `{"skill":"go","months":1,"related":[{"skill":"c","percent":100}]}`,
       `{"skill":"go","months":1,"related":[{"skill":"go","percent":50}]}`,
       `{"skill":"go","months":1,"related":[{"skill":"c","percent":5},{"skill":"c","percent":6}]}`,

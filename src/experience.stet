@@ -18,19 +18,19 @@ type Worth = Int where 0 <= it <= 100
 // The percent of a month that a job earns.
 spec fn job_worth(job: Job, skill: Skill, related: [Related]) -> Int {
   claim 0 <= result <= 100
-  claim (result == 100) == job.skills.has(skill)
+  claim (result == 100) == job.uses(skill)
   claim every other in related {
-    if job.skills.has(other.skill) { result >= other.percent }
+    if job.uses(other.skill) { result >= other.percent }
   }
 
   claim result == 0
     or result == 100
-    or any other in related { job.skills.has(other.skill) and result == other.percent }
+    or any other in related { job.uses(other.skill) and result == other.percent }
 
-  if job.skills.has(skill) { return 100 }
+  if job.uses(skill) { return 100 }
   last = related.last() else return 0
   rest = job_worth(job, skill, related[..related.size - 1])
-  if job.skills.has(last.skill) { max(rest, last.percent) } else { rest }
+  if job.uses(last.skill) { max(rest, last.percent) } else { rest }
 }
 
 // A month earns what its best job does. The others add nothing.
@@ -63,7 +63,7 @@ pub spec fn earned_from_related(
   until: Int,
 ) -> Int {
   range_list(from, until).sum(month => {
-    is_used = any job in jobs { job.is_held_in(month) and job.skills.has(skill) }
+    is_used = any job in jobs { job.is_held_in(month) and job.uses(skill) }
     if is_used { 0 } else { month_worth(jobs, skill, related, month) }
   })
 }
@@ -91,9 +91,9 @@ fn stint_of(job: Job, skill: Skill, related: [Related]) -> Stint {
   claim result.worth == job_worth(job, skill, related)
   claim every month: Int { result.covers(month) == job.is_held_in(month) }
 
-  var worth: Worth = if job.skills.has(skill) { 100 } else { 0 }
+  var worth: Worth = if job.uses(skill) { 100 } else { 0 }
   for other in related {
-    if other.percent > worth and job.skills.has(other.skill) { worth = other.percent }
+    if other.percent > worth and job.uses(other.skill) { worth = other.percent }
   }
 
   Stint { first: month_number(job.start), last: job.end.map(end => month_number(end)), worth }
@@ -138,16 +138,22 @@ pub fn totals(jobs: [Job], through: MonthNumber) -> List<SkillTotal> {
   }
 
   claim every skill: Skill {
-    (any total in result { total.skill == skill }) == any job in jobs { job.skills.has(skill) }
+    (any total in result { total.skill.key == skill.key }) == any job in jobs { job.uses(skill) }
   }
 
   var skills = Set<Skill>()
   for at, job in jobs {
     invariant every skill: Skill {
-      skills.has(skill) == any done in jobs[..at] { done.skills.has(skill) }
+      skills.has(skill) == any done in jobs[..at] {
+        any listed in done.skills { listed.plain() == skill }
+      }
     }
 
-    skills.extend(job.skills)
+    skills.extend(job.skills.map(skill => skill.plain()))
+  }
+
+  prove every job in jobs {
+    every listed in job.skills { skills.has(listed.plain()) }
   }
 
   skills

@@ -44,6 +44,12 @@ pub Job is Row {
 
 pub fn Job.is_dated_after(self, month: YearMonth) -> Bool { (@end else @start) > month }
 
+pub fn Job.uses(self, skill: Skill) -> Bool {
+  claim result == any listed in @skills { listed.key == skill.key }
+
+  @skills.any(listed => listed.key == skill.key)
+}
+
 pub spec fn Job.is_held_in(self, month: Int) -> Bool {
   month_number(@start) <= month and if @end is some(end) { month <= month_number(end) }
 }

@@ -379,6 +379,32 @@ test "a skill that's pasted from a document earns the same as one that's typed" 
     job = `{"employer":"Acme","title":"Engineer","start":"2020-01","skills":["$"]}`
     expect ann.post("/jobs", job.replace("$", pasted)).status() == 201
     expect apply_to(ann, posted.int_at("id")).text_at("assessment.verdict") == "qualified"
+
+    expect ann.post("/jobs", job.replace("$", "machine learning")).status() == 201
+    expect ann.get("/experience").json_at("skills")
+      == `[{"skill":"machine learning","months":87.00}]`
+  })
+}
+
+test "rows from when look-alike names were different skills still load, and now match" {
+  old_rows: [Sql] = [
+    "insert into account (name, role) values ('ann', 'applicant'), ('max', 'manager')",
+    """
+      insert into job (applicant_id, employer, title, start_month, skills)
+      values (2, 'Acme', 'Engineer', '2025-01', array['big  data', '\u{200b}', 'a\u{2028}b'])
+      """,
+    """
+      insert into opening (manager_id, title, as_of, criteria)
+      values (3, 'Engineer', '2027-03', '\{"required": [\{"skill": "big\u{a0}data", "months": 12,
+        "related": [\{"skill": "big data", "percent": 50}]}]}')
+      """,
+  ]
+
+  test_db.run(main, database.Migrations.steps, inserts: old_rows, () => {
+    ann = with_token("ann", admin().post("/accounts/2/token", "").text_at("token"))
+    expect ann.get("/jobs").int_at("items.0.skills.size") == 3
+    expect ann.get("/openings/1").text_at("criteria.required.0.skill") == "big\u{a0}data"
+    expect apply_to(ann, 1).json_at("assessment.required_months") == "27.00"
   })
 }
 

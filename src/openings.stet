@@ -10,7 +10,7 @@ import server/row
 import server/row_ids { Id }
 import server/verbs { Verbs }
 import ./access { Manager, Openings }
-import ./criteria { Criteria }
+import ./criteria { Criteria, NewCriteria }
 import ./history { Start }
 import ./label { Label }
 
@@ -51,7 +51,7 @@ fn show_opening(_: SignedIn<Text>, id: Int) -> Opening {
   error.found(db.one<Opening>("select * from {access.openings()} where id = {id}"))
 }
 
-data NewOpening is Json { title: Label, criteria: Criteria }
+data NewOpening is Json { title: Label, criteria: NewCriteria }
 
 fn post_opening(manager: Manager, edit tx: Tx, new: NewOpening) -> Created<Opening> {
   Created(row.required(tx.execute_one<Opening>("""

@@ -1,22 +1,44 @@
 import unicode
 import ./label { Label }
 
-// A skill's name, in lower case and with no space around it, so that " SQL" and "sql" are one
-// skill.
-pub type Skill { key: Text }
+// The name is what's shown and saved, in lower case and with no space around it. Two skills are the
+// same if their keys are, so a name that's pasted from a document matches one that's typed.
+pub type Skill { name: Text, pub readonly key: Text }
 
 pub Skill is Shown, FromText {
   misfit = "must be one line of 1 to 60 characters"
 
-  fn text(self) -> Text { @key }
+  fn text(self) -> Text { @name }
 
   fn read(text: Str) -> Skill? {
-    key = try Label.of(unicode.name_key(text))
-    if key.char_count() <= 60 { Skill { key } } else { none }
+    name = try Label.of(unicode.name_key(text))
+    if name.char_count() <= 60 { Skill { key: key_of(name), name } } else { none }
   }
 }
 
-expect Skill.read(each("PostgreSQL", " postgresql\u{a0}")) == Skill { key: "postgresql" }
+// The same skill, under the one name that all of its spellings share.
+pub fn Skill.plain(self) -> Skill { Skill { name: @key, key: @key } }
+
+// Drops what can't be seen, and has one plain space between words, and plain hyphens.
+fn key_of(name: Str) -> Text {
+  var typed = ""
+  for c in name.chars {
+    if c.is_space() {
+      if not typed.ends_with(" ") { typed.push(' ') }
+    } else if c is '\u{2010}' | '\u{2011}' {
+      typed.push('-')
+    } else if not unicode.is_default_ignorable(c) {
+      typed.push_char(c)
+    }
+  }
+
+  // What was dropped may have stood between a letter and its accent, or beyond the last space.
+  if typed == name { typed } else { unicode.name_key(typed) }
+}
+
+expect Skill.read(each("PostgreSQL", " postgresql\u{a0}"))
+  == Skill { name: "postgresql", key: "postgresql" }
+
 expect Skill.read("C") != Skill.read("C++")
 expect Skill.read(each("", " ", "a\tb", "x".repeat(61))) is none
 
