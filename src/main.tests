@@ -98,6 +98,14 @@ test "any account's token can be replaced, and no other account's ends with it" 
   })
 }
 
+test "the first admin isn't told that their token was replaced while it still works" {
+  with_server(() => {
+    reply = admin().post("/accounts/1/token", "")
+    expect admin().get("/me").status() == 200
+    expect reply.status() == 409 and reply.contains("ADMIN_TOKEN")
+  })
+}
+
 // ## Work histories
 
 fn job_json(start: Str, end: Str, skills: Str) -> Text {
