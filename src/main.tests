@@ -106,6 +106,37 @@ test "the first admin isn't told that their token was replaced while it still wo
   })
 }
 
+// The accounts that these tokens sign in as, once for each token that works.
+fn signed_in_as(tokens: [Text]) -> List<Int> {
+  replies = tokens.map(token => with_token("someone", token).get("/me"))
+  replies.filter(reply => reply.status() == 200).map(reply => reply.int_at("id")).sorted()
+}
+
+test "every account has just one token that works, however tokens are replaced" {
+  with_server(() => {
+    var tokens: List<Text> = [admin_token]
+    for role in Role.all {
+      body = json.object().put("name", "ann").put("role", role.name).finish()
+      tokens.push(admin().post("/accounts", body).text_at("token"))
+    }
+
+    listed = admin().get("/accounts")
+    ids = List.filled_by(listed.int_at("items.size"), at => listed.int_at("items.{at}.id"))
+    for id in ids + ids {
+      reply = admin().post("/accounts/{id}/token", "")
+      if reply.status() == 201 { tokens.push(reply.text_at("token")) }
+      expect signed_in_as(tokens) == ids
+    }
+
+    kill()
+    Keys.put("ADMIN_TOKEN", "another token for the admin")
+    tokens.push("another token for the admin")
+    start([])
+    expect signed_in_as(tokens) == ids
+    expect admin().get("/me").status() == 401
+  })
+}
+
 // ## Work histories
 
 fn job_json(start: Str, end: Str, skills: Str) -> Text {
