@@ -42,7 +42,8 @@
 - Criteria need at least one required skill. They're refused if they need more months than their
   window has, or name a skill twice in one list. A skill may be both required and preferred.
 - Skills are shown in lower case. There are no synonyms, so "golang" isn't "go".
-- An admin has no route to applications, but can issue a token for any account.
+- An admin has no route to applications, but can issue a token for any account but the first admin's.
+- An account has one token at a time.
 - Sizes: 100 jobs in a history, 50 skills in a job, 30 required and 30 preferred skills in an opening,
   and 20 related skills for each. A skill's name has up to 60 characters, and other names and titles
   200. Months are 1 to 1200, percents 1 to 99, and weights 1 to 100.

@@ -76,7 +76,7 @@ most 100). A write may have an `idempotency-key` header, unless it makes a token
 | The same | `GET /openings/:id/near-misses`, `…/unqualified` | Lists the others with their lacks, fewest months short first |
 | The same | `GET /openings/:id/applications/:applicant_id` | Shows a whole assessment, and the history behind it |
 | Admin | `GET`, `POST /accounts` | Lists accounts, or adds one with a `name` and a `role`: `applicant`, `manager`, `recruiter` or `admin` |
-| Admin | `POST /accounts/:id/token` | Replaces a token that's lost, or that should stop working |
+| Admin | `POST /accounts/:id/token` | Replaces a token that's lost, or that should stop working. Account 1 gets 409, since its token is `ADMIN_TOKEN`: change that, and restart every copy of the server |
 
 ## What's proved, and what's tested
 **Proved,** for every work history and all criteria, of the code that makes an assessment:

@@ -59,6 +59,10 @@ fn add_account(admin: Staff<Text>, edit tx: Tx, new: NewAccount) -> http.Respons
 
 // The account's last token stops working.
 fn replace_token(admin: Staff<Text>, edit tx: Tx, id: Int) -> http.Response {
+  if id == access.first_admin_id {
+    fail error.conflict("to replace this token, change ADMIN_TOKEN", code: "token_is_a_setting")
+  }
+
   token = auth.new_token()
   tx.must_change(
     "update {access.accounts_for_admin(admin)} set token_hash = {token.hash} where id = {id}"

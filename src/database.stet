@@ -89,5 +89,14 @@ pub Migrations is db.Schema {
       "new.criteria = old.criteria and new.as_of = old.as_of",
     ),
     db_rules.on_update("closed_opening_stays_closed", "opening", "old.is_open or not new.is_open"),
+    // The first admin signs in by ADMIN_TOKEN. A stored token would outlast a change to that.
+    db.step(
+      "first_admin_has_no_stored_token",
+      """
+        update account set token_hash = null where id = 1;
+        alter table account add constraint first_admin_has_no_stored_token
+          check (id <> 1 or token_hash is null)
+        """,
+    ),
   ]
 }

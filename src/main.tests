@@ -106,6 +106,20 @@ test "the first admin isn't told that their token was replaced while it still wo
   })
 }
 
+test "a token that an earlier build issued for the first admin stops working, and no other does" {
+  old_rows: [Sql] = [
+    "update account set token_hash = sha256('the token for account 1')",
+    """
+      insert into account (name, role, token_hash)
+      values ('ada', 'admin', sha256('the token for account 2'))
+      """,
+  ]
+
+  test_db.run(main, database.Migrations.steps[..9], inserts: old_rows, () => {
+    expect signed_in_as(["the token for account 1", "the token for account 2"]) == [2]
+  })
+}
+
 // The accounts that these tokens sign in as, once for each token that works.
 fn signed_in_as(tokens: [Text]) -> List<Int> {
   replies = tokens.map(token => with_token("someone", token).get("/me"))
