@@ -192,10 +192,10 @@ def sign_up_limit():
         assert list(pool.map(sign_up, range(320))).count("applicant") == 300
 
 
-def largest_inputs(manager):
+def largest_inputs(manager, letter):
     # The names are as long as they can be, and only differ at their ends.
     def skill(n):
-        return "\U00020000" * 59 + chr(0x20000 + n)
+        return letter * 59 + chr(0x20000 + n)
 
     def need(n):
         related = [{"skill": skill(6000 + 20 * n + i), "percent": 80 + i} for i in range(20)]
@@ -234,7 +234,8 @@ try:
     hundreds_of_applicants(manager)
     ranking_by_preferred_skills(manager)
     sign_up_limit()
-    largest_inputs(manager)
+    largest_inputs(manager, "\U00020000")
+    largest_inputs(manager, "\U00016d6a")  # Unicode takes this one apart into three.
 finally:
     server.terminate()
     server.wait()
