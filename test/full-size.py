@@ -192,10 +192,30 @@ def sign_up_limit():
         assert list(pool.map(sign_up, range(320))).count("applicant") == 300
 
 
+def failing_reads(token, paths):
+    failing = []
+    for path in paths:
+        try:
+            call(token, "GET", path)
+        except AssertionError as e:
+            failing.append(str(e))
+    return failing
+
+
+# What a skill's name costs to read depends on its letters, so here's one of each kind.
+LETTERS = [
+    "\U00020000",  # four bytes, and nothing to normalize
+    "\u1fd7",  # has a case, and two accents
+    "\ud7a3",  # a Hangul syllable
+    "\U00016d6a",  # four bytes, and comes apart into three more of that size
+]
+
+
 def largest_inputs(manager, letter):
-    # The names are as long as they can be, and only differ at their ends.
+    # The names are as long as they can be, and only differ at their ends. The zero-width space gives
+    # each a key that's not its name.
     def skill(n):
-        return letter * 59 + chr(0x20000 + n)
+        return letter * 58 + "\u200b" + chr(0x20000 + n)
 
     def need(n):
         related = [{"skill": skill(6000 + 20 * n + i), "percent": 80 + i} for i in range(20)]
@@ -212,17 +232,23 @@ def largest_inputs(manager, letter):
         job = {"employer": label, "title": label, "start": "1940-01", "skills": skills}
         call(account["token"], "POST", "/jobs", job)
 
+    application = timed(account["token"], "PUT", f"{path}/application")
+    for n in range(99):
+        call(add_account(label, "applicant")["token"], "PUT", f"{path}/application")
+
+    # Whatever was accepted can be read back, by each route that shows it.
+    own = ["/me", "/jobs", "/experience", "/applications", f"{path}/application"]
+    staff = ["/openings", path, f"{path}/unqualified", f"{path}/applications/{account['id']}"]
+    unreadable = failing_reads(account["token"], own) + failing_reads(manager, staff)
+    assert not unreadable, unreadable
+
     assert len(timed(account["token"], "GET", "/jobs")["items"]) == 100
     assert len(timed(account["token"], "GET", "/experience")["skills"]) == 4960
-    application = timed(account["token"], "PUT", f"{path}/application")
     year, month = map(int, opening["as_of"].split("-"))
     worked = (year - 1940) * 12 + month
     lacks = application["assessment"]["lacks"]
     assert [round(lack["months_credited"] * 100) for lack in lacks] == [80 * worked] * 30
     assert timed(manager, "GET", f"{path}/applications/{account['id']}") == application
-
-    for n in range(99):
-        call(add_account(label, "applicant")["token"], "PUT", f"{path}/application")
     assert len(timed(manager, "GET", f"{path}/unqualified")["items"]) == 100
 
 
@@ -234,8 +260,8 @@ try:
     hundreds_of_applicants(manager)
     ranking_by_preferred_skills(manager)
     sign_up_limit()
-    largest_inputs(manager, "\U00020000")
-    largest_inputs(manager, "\U00016d6a")  # Unicode takes this one apart into three.
+    for letter in LETTERS:
+        largest_inputs(manager, letter)
 finally:
     server.terminate()
     server.wait()
