@@ -15,12 +15,8 @@ import ./openings { Opening }
 pub fn add_routes(edit router: http.Router<Text>) {
   router.read("GET /applications", list_applications)
   router.query("GET /openings/:id/application", show_application)
+  router.change_then("PUT /openings/:id/application", apply, find_application)
   router.change("DELETE /openings/:id/application", withdraw)
-
-  // The largest history against the largest criteria takes about 0.2 s, too near the usual limit.
-  router.with(http.Options { cpu: 2s }, group => {
-    group.change_then("PUT /openings/:id/application", apply, find_application)
-  })
 }
 
 // The jobs as they were on applying, so that later edits can't part an assessment from its grounds.

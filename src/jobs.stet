@@ -19,9 +19,7 @@ pub fn add_routes(edit router: http.Router<Text>) {
   router.change("POST /jobs", add_job)
   router.change("PUT /jobs/:id", replace_job)
   router.change("DELETE /jobs/:id", delete_job)
-
-  // The largest history takes about 0.3 s, which is over the usual limit.
-  router.with(http.Options { cpu: 2s }, group => group.read("GET /experience", show_experience))
+  router.read("GET /experience", show_experience)
 }
 
 const max_jobs = 100

@@ -38,11 +38,16 @@ claim never uses access.own_applications_to_change except [applications.save, ap
 
 fn add_routes(edit router: http.Router<Text>) {
   accounts.add_routes(edit router)
-  jobs.add_routes(edit router)
-  openings.add_routes(edit router)
-  applications.add_routes(edit router)
-  review.add_routes(edit router)
   router.health("/healthz", () => true)
+
+  // These load skills, and each name is normalized as it's read. Just loading the largest history
+  // can take 0.9 s, which is over the usual limit.
+  router.with(http.Options { cpu: 5s }, group => {
+    jobs.add_routes(edit group)
+    openings.add_routes(edit group)
+    applications.add_routes(edit group)
+    review.add_routes(edit group)
+  })
 }
 
 // HOSTS lists the names that the server answers to, and DATABASE_URL names the database.

@@ -233,8 +233,9 @@ def largest_inputs(manager, letter):
         call(account["token"], "POST", "/jobs", job)
 
     application = timed(account["token"], "PUT", f"{path}/application")
-    for n in range(99):
-        call(add_account(label, "applicant")["token"], "PUT", f"{path}/application")
+    others = [add_account(label, "applicant")["token"] for _ in range(99)]
+    with ThreadPoolExecutor(4) as pool:
+        list(pool.map(lambda token: call(token, "PUT", f"{path}/application"), others))
 
     # Whatever was accepted can be read back, by each route that shows it.
     own = ["/me", "/jobs", "/experience", "/applications", f"{path}/application"]
