@@ -12,6 +12,13 @@
   even if the related skill is also one of the opening's preferred skills.
 - **What ranks those who qualify?** Their preferred skills, and then their months in the required
   ones.
+- **Should each preferred skill's score be rounded down before they're added?** It is, and that can
+  swap two close applicants. With three skills of 120 months, 80 of each scores 1.98, while 120, 119
+  and 0 score 1.99. Rounding only the sum would give 2.00 and 1.99, and change existing ranks.
+- **Should letters that only look alike match?** They don't, so "C++" with a Cyrillic С, or in
+  full-width letters, is another skill, and earns nothing.
+- **Should one account's requests be limited?** They aren't. An applicant with the largest history
+  can slow everyone else by reading it or applying over and over.
 
 ## Rules that must always hold
 1. A calendar month counts once toward a skill, however many of my jobs overlapped in it.
@@ -41,10 +48,14 @@
 - Credit isn't passed along: a skill that's related to a related skill earns nothing.
 - Criteria need at least one required skill. They're refused if they need more months than their
   window has, or name a skill twice in one list. A skill may be both required and preferred.
-- Skills are shown in lower case. There are no synonyms, so "golang" isn't "go".
+- Skills are shown in lower case. There are no synonyms, so "golang" isn't "go". The totals show one
+  plain name for all of a skill's spellings.
+- Names, employers and titles are shown as they were sent, even if they're invisible, or have a mark
+  that reverses text or a line separator. Whatever displays them has to allow for that.
 - An admin has no route to applications, but can issue a token for any account but the first admin's.
 - An account has one token at a time.
 - Sizes: 100 jobs in a history, 50 skills in a job, 30 required and 30 preferred skills in an opening,
   and 20 related skills for each. A skill's name has up to 60 characters, and other names and titles
   200. Months are 1 to 1200, percents 1 to 99, and weights 1 to 100.
-- One address may sign up 300 applicants an hour.
+- One address may sign up 300 applicants an hour. Sign-ups that are refused count too.
+- `/healthz` says that the server is ready even while the database is down.

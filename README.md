@@ -41,8 +41,8 @@ Ann has 18 months of Go, and half credit for the 5 months of Rust that don't ove
 
 ## How applicants are screened
 - **Months.** A job covers the calendar months from `start` to `end`, both included. One with no
-  `end` is still held. Skills are matched by name, ignoring case, invisible characters, and the kind
-  of space or hyphen. Several spaces count as one.
+  `end` is still held. Skills are matched by name, ignoring case, invisible characters, the kind and
+  number of spaces, and whether a hyphen is plain or non-breaking.
 - **Credit.** A month earns 1 toward a skill if any job in it used that skill. Otherwise it earns the
   highest `percent` among the `related` skills that were used in it. Nothing is rounded.
 - **Recency.** Months count up to and including the opening's `as_of`, the month in which it was
@@ -93,7 +93,8 @@ most 100). A write may have an `idempotency-key` header, unless it makes a token
   more months short.
 - The totals behind `GET /experience` have just the history's skills, each with its exact months.
 
-**Proved** for every route, including any that's added later (the claims are in src/main.stet):
+**Proved** for every route, including any that's added later (the claims are in src/main.stet), as
+long as src/access.stet offers no second way to change applications:
 - An application is only saved with the assessment that its history earns, under its own opening's
   criteria and `as_of`. In the same transaction, that opening was found open, and that history was
   read for the same applicant.
@@ -102,7 +103,8 @@ most 100). A write may have an `idempotency-key` header, unless it makes a token
 - They don't see what a SQL statement does. So it's only tested that the three behind the last rule
   read the right opening, read the right jobs and store what they're given.
 - They're about calls that return, and don't say that a request is accepted, or what its reply shows.
-- They take two skills to be the same if their keys are. Making a key from a name is only tested.
+- They take two skills to be the same if their keys are. Making a key from a name is only tested,
+  with every kind of space and invisible character.
 - They cover what this build saves. If a later one changes how people are assessed, the applications
   that are already saved keep their assessments.
 
@@ -115,7 +117,8 @@ most 100). A write may have an `idempotency-key` header, unless it makes a token
   step as people apply, withdraw and apply again. On the built server that's done for 500 applicants,
   with preferred scores and ties across pages.
 - That what's in the database agrees, by working out each saved assessment again from its rows.
-- Who may use each route, and the order of jobs and of the totals by skill.
+- Who may use each route, and that each account has just one token that works.
+- The order of jobs and of the totals by skill, and that those list each skill once.
 - Each size and range in NOTES.md, at its edge and one past it, and the limit on sign-ups.
 - Requests that race, lost replies and crashes, and the largest history and criteria.
 
@@ -125,7 +128,8 @@ criteria or its `as_of`.
 
 **Checked at run time:**
 - By the database, whoever writes to it: an opening's criteria and `as_of` never change, a closed one
-  stays closed, and an applicant has at most one application to an opening, with one verdict.
-- The ranges of dates, sizes and criteria, as they come in.
+  stays closed, an applicant has at most one application to an opening, with one verdict, and no
+  token is stored for the first admin.
+- The ranges of dates, sizes and criteria, and that criteria repeat no skill, as they come in.
 - The limit on sign-ups. It's counted in memory, so each copy of the server has its own count, and a
   restart clears it.
