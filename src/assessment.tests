@@ -60,6 +60,27 @@ test "part of a preferred skill earns part of its weight" {
   expect assessed([job("2026-11", "", "aws")]).preferred_score == 0.66
 }
 
+// The score for some preferred skills, each given as (months needed, months held).
+fn score_for(skills: [(Int, Int)], weight: Weight = 1) -> Points {
+  var preferred = List<Preference>(), jobs = List<Job>()
+  for at, (needed, held) in skills {
+    preferred.push(Preference { need: Flat(any_time("s{at}", needed)), weight })
+    if held > 0 { jobs.push(job(month_ago(held - 1), "", "s{at}")) }
+  }
+
+  assess(jobs, Criteria { required: [recent_go()], preferred }, month("2026-12")).preferred_score
+}
+
+test "only the sum of the preferred skills is rounded" {
+  expect score_for([(120, 80), (120, 80), (120, 80)]) == 2
+  expect score_for([(120, 120), (120, 119), (120, 0)]) == 1.99
+  expect score_for([(3, 2), (7, 2)]) == 0.95
+}
+
+test "the sum is exact even where no machine integer holds its denominator" {
+  expect score_for(List.filled_by(30, n => (1171 + n, 600)), weight: 100) == 1518.42
+}
+
 // ## A plain model
 // It's written from the README's words, marks a calendar by hand, and shares no code with `assess`.
 // Three skills and three years make overlaps and near misses common.

@@ -530,6 +530,28 @@ test "those who qualify are ranked by preferred skills and then by months, and t
   })
 }
 
+const go_sql_and_docker: Str = `{"required":[{"skill":"go","months":24}],`
+  + `"preferred":[{"skill":"sql","months":24},{"skill":"docker","months":24}]}`
+
+fn ranking(reviewer: TestClient, opening: Int) -> List<Text> {
+  fields = ["rank", "name", "preferred_score", "required_months"]
+  rows_of(reviewer, "/openings/{opening}/qualified", fields)
+}
+
+test "required months decide between preferred skills that are worth the same in all" {
+  with_server(() => {
+    max = add_account("max", "manager")
+    opening = post_opening(max, go_sql_and_docker).int_at("id")
+    _ = applied(opening, "ann", [
+      ("2017-04", "", "go"),
+      ("2026-08", "", "sql"),
+      ("2025-12", "", "docker"),
+    ])
+    _ = applied(opening, "bo", [("2025-04", "", "go"), ("2026-04", "", "sql docker")])
+    expect ranking(max, opening) == ["1 ann 1.00 120.00", "2 bo 1.00 24.00"]
+  })
+}
+
 test "near misses have a list of their own, closest first, with what each lacks" {
   with_server(() => {
     opening = new_opening()
