@@ -88,6 +88,25 @@ spec fn points(jobs: [Job], preference: Preference, as_of: Start) -> Int {
   100 * preference.weight - (preference.weight * shortfall(jobs, need, as_of)).ceil_div(need.months)
 }
 
+// A number that the months of every preferred skill divide, so that their shares add up exactly.
+spec fn denominator(preferred: [Preference]) -> Int {
+  claim result >= 1
+  claim every each in preferred { result % each.need.value.months == 0 }
+
+  last = preferred.last() else return 1
+  denominator(preferred[..preferred.size - 1]) * last.need.value.months
+}
+
+// The weight times the share of the months that's met. A hundredth of a point is `parts` of these.
+spec fn worth(jobs: [Job], preference: Preference, as_of: Start, parts: Int) -> Int {
+  need = preference.need.value
+  preference.weight * (100 * need.months - shortfall(jobs, need, as_of)) * (parts / need.months)
+}
+
+spec fn total_worth(jobs: [Job], preferred: [Preference], as_of: Start) -> Int {
+  preferred.sum(each => worth(jobs, each, as_of, denominator(preferred)))
+}
+
 // ## Working it out
 
 fn measure(jobs: [Job], need: Need, as_of: Start) -> Finding {
@@ -159,6 +178,8 @@ pub fn assess(jobs: [Job], wanted: Criteria, as_of: Start) -> Assessment {
   }
 
   claim result.preferred_score.units == wanted.preferred.sum(each => points(jobs, each, as_of))
+  claim result.preferred_score.units
+    == total_worth(jobs, wanted.preferred, as_of) / denominator(wanted.preferred)
   claim result.required_months.units == wanted.required.sum(need => credit(jobs, need, as_of))
 
   // Nobody is turned down without a reason, or passed with something lacking.
@@ -212,6 +233,18 @@ pub proof fn every_month_is_accounted_for(jobs: [Job], need: Need, as_of: Start)
   spec finding = measure(jobs, need, as_of)
   claim finding.months_credited.units + finding.months_too_old.units
     == earned(jobs, need.skill, need.related, 0, month_number(as_of) + 1)
+}
+
+// Nobody scores less than someone whose preferred skills are worth no more in all, however that
+// worth is spread among the skills.
+pub proof fn more_worth_never_scores_less(
+  less: [Job],
+  more: [Job],
+  wanted: Criteria,
+  as_of: Start,
+) {
+  require total_worth(less, wanted.preferred, as_of) <= total_worth(more, wanted.preferred, as_of)
+  claim assess(less, wanted, as_of).preferred_score <= assess(more, wanted, as_of).preferred_score
 }
 
 // Nobody is placed behind someone who has no more credit than they do in any skill: not by their

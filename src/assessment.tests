@@ -153,29 +153,46 @@ test "an assessment agrees with the model" (
   jobs: List<DrawnJob>,
   go: DrawnNeed,
   sql: DrawnNeed,
-  rust: DrawnNeed,
-  weight: criteria.Weight,
+  bonuses: [(DrawnNeed, Weight); 3],
   near: experience.Percent,
 ) {
   wanted = Criteria {
     required: [go.real(:go), sql.real(:sql)],
-    preferred: [Preference { need: Flat(rust.real(:rust)), weight }],
+    preferred: Tool.all.map(tool => {
+      (need, weight) = bonuses[Int(tool)]
+      Preference { need: Flat(need.real(tool)), weight }
+    }),
     near_miss_percent: near,
   }
 
   required = [go.modeled(:go, jobs), sql.modeled(:sql, jobs)]
-  bonus = rust.modeled(:rust, jobs)
+  preferred = Tool.all.map(tool => bonuses[Int(tool)].0.modeled(tool, jobs))
   lacks = required.filter(found => found.months_credited.units < found.months_needed * 100)
   is_far = lacks.any(found => found.months_short.units > found.months_needed * (100 - near))
-  unmet_points = (weight * bonus.months_short.units).ceil_div(bonus.months_needed)
+
+  // Each of 1 to 12 months divides 27,720, so nothing is rounded until the end.
+  var score = 0
+  for at, found in preferred {
+    met = min(found.months_credited.units, found.months_needed * 100)
+    score += 27_720 * bonuses[at].1 * met / found.months_needed
+  }
 
   expect assess(jobs.map(drawn => drawn.real()), wanted, month("2026-12")) == Assessment {
     verdict: if lacks.is_empty() { :qualified } else if is_far { :unqualified } else { :near_miss },
     lacks,
     required: copy required[..],
-    preferred: [bonus],
-    preferred_score: Points.units(weight * 100 - unmet_points),
+    preferred,
+    preferred_score: Points.units(score / 27_720),
     required_months: required[0].months_credited + required[1].months_credited,
     months_short: required[0].months_short + required[1].months_short,
   }
+}
+
+type Shares = List<(Few, Few)> where it.size <= 30
+
+// The histories above seldom meet just a part of several skills, as most of these do.
+test "parts of many skills add up exactly" (shares: Shares, weight: Weight) {
+  exact = shares.sum(((needed, held)) => 27_720 * weight * min(held, needed) / needed)
+  expect score_for(shares.map(((needed, held)) => (Int(needed), Int(held))), weight)
+    == Points.units(100 * exact / 27_720)
 }

@@ -115,7 +115,7 @@ def expected_lists(histories):
             (near if is_near else far).append((sum(short for _, short in lacks), id, lacks))
         else:
             shares = [p["weight"] * min(credit(held, p) / p["months"], 1) for p in MIXED["preferred"]]
-            score = Fraction(sum(floor(100 * share) for share in shares), 100)
+            score = Fraction(floor(100 * sum(shares)), 100)
             passed.append((score, sum(has for _, has in found), id))
 
     ranked = [(1 + sum(other[:2] > row[:2] for other in passed), *row) for row in sorted(passed, reverse=True)]
