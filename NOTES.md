@@ -12,9 +12,6 @@
   even if the related skill is also one of the opening's preferred skills.
 - **What ranks those who qualify?** Their preferred skills, and then their months in the required
   ones.
-- **Should each preferred skill's score be rounded down before they're added?** It is, and that can
-  swap two close applicants. With three skills of 120 months, 80 of each scores 1.98, while 120, 119
-  and 0 score 1.99. Rounding only the sum would give 2.00 and 1.99, and change existing ranks.
 - **Should letters that only look alike match?** They don't, so "C++" with a Cyrillic С, or in
   full-width letters, is another skill, and earns nothing.
 - **Should one account's requests be limited?** They aren't. An applicant with the largest history
@@ -31,6 +28,8 @@
    from a reply, a refusal or an id.
 6. Everyone who applies to an opening is measured by the same criteria, and is on exactly one of its
    lists. Those who qualify are ranked by their experience alone.
+7. Nobody has a lower `preferred_score` than someone whose preferred skills are worth no more in all.
+   So only the sum is rounded, and never a skill's own share.
 
 ## Other rules
 - The service is for one employer. Every recruiter reads every opening's applications, and anyone

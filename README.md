@@ -50,9 +50,10 @@ Ann has 18 months of Go, and half credit for the 5 months of Rust that don't ove
 - **Verdict.** An applicant is `qualified` with all the `months` of every required skill. Otherwise
   they're a `near_miss` with at least `near_miss_percent` of every one (75 unless the criteria say),
   and `unqualified` if not.
-- **Rank.** Each preferred skill scores its `weight` (1 unless given) times the share of its months
-  that's met, rounded down to two places. Those who qualify are ranked by that `preferred_score`,
-  and then by `required_months`, the sum of their credit in the required skills. Ties share a rank.
+- **Rank.** Each preferred skill is worth its `weight` (1 unless given) times the share of its months
+  that's met. Those are added exactly, and the sum is rounded down to two places. Those who qualify
+  are ranked by that `preferred_score`, and then by `required_months`, the sum of their credit in the
+  required skills. Ties share a rank.
 - **Lacks.** For each required skill that's short, `lacks` gives the months needed, credited and
   short, how many came from related skills, and how many more were too old to count.
 
@@ -88,9 +89,11 @@ most 100). A write may have an `idempotency-key` header, unless it makes a token
   when they don't qualify but every one has the stated share. Preferred skills never change a
   verdict, and someone who never used a required skill or a related one is always unqualified.
 - The lacks are exactly the required skills that are short, and the total `months_short` is theirs.
-- `preferred_score` and `required_months` are exact, and no skill scores more than its weight. Someone
-  with at least as much credit as another in every skill never has a worse verdict, a lower score or
-  more months short.
+- `required_months` is exact. `preferred_score` is the exact worth of the preferred skills, rounded
+  down once, and no skill is worth more than its weight. Nobody has a lower score than someone whose
+  preferred skills are worth no more in all.
+- Someone with at least as much credit as another in every skill never has a worse verdict, a lower
+  score or more months short.
 - The totals behind `GET /experience` have just the history's skills, each with its exact months.
 
 **Proved** for every route, including any that's added later (the claims are in src/main.stet), as

@@ -1,7 +1,8 @@
 // Measures a work history against an opening's criteria.
+import big { Integer }
 import json { Json }
 import sql { Row }
-import ./criteria { Criteria, MonthCount, Need, Preference, Weight }
+import ./criteria { Criteria, MonthCount, Need, Preference, Preferred }
 import ./experience { Months, earned, earned_from_related, months_in, related_is_the_rest }
 import ./history { Job, Start, earliest_month, month_number }
 import ./skill { Skill }
@@ -82,12 +83,6 @@ spec fn describes(finding: Finding, jobs: [Job], need: Need, as_of: Start) -> Bo
     and finding.months_short.units == shortfall(jobs, need, as_of)
 }
 
-// In hundredths of a point: all of the weight, less the share of it that's short, rounded up.
-spec fn points(jobs: [Job], preference: Preference, as_of: Start) -> Int {
-  need = preference.need.value
-  100 * preference.weight - (preference.weight * shortfall(jobs, need, as_of)).ceil_div(need.months)
-}
-
 // A number that the months of every preferred skill divide, so that their shares add up exactly.
 spec fn denominator(preferred: [Preference]) -> Int {
   claim result >= 1
@@ -143,15 +138,53 @@ proof fn only_lacks_are_short(findings: [Finding]) {
     == findings.sum(finding => finding.months_short.units)
 }
 
-// The weight times the share of the months that's met, rounded down to a hundredth of a point.
-fn points_for(preference: Preference, finding: Finding) -> Points {
-  met = min(finding.months_credited.units, 100 * finding.months_needed)
-  Points.units(preference.weight * met / finding.months_needed)
+// With 30 skills, this can have 93 digits.
+fn common_denominator(preferred: [Preference]) -> Integer {
+  claim result.value() == denominator(preferred)
+
+  var product = Integer.from_int(1)
+  for at, preference in preferred {
+    invariant product.value() == denominator(preferred[..at])
+
+    product = product.mul_int(preference.need.value.months)
+  }
+
+  product
 }
 
-proof fn met_and_unmet_add_up(weight: Weight, months: MonthCount, short: Int) {
-  require 0 <= short <= 100 * months
-  claim weight * (100 * months - short) / months + (weight * short).ceil_div(months) == 100 * weight
+fn worth_of(preference: Preference, finding: Finding, parts: Integer) -> Integer {
+  met = 100 * finding.months_needed - finding.months_short.units
+  quotient(parts, Integer.from_int(finding.months_needed)).mul_int(preference.weight * met)
+}
+
+fn quotient(n: Integer, divisor: Integer) -> Integer {
+  claim if n.value() >= 0 and divisor.value() > 0 { result.value() == n.value() / divisor.value() }
+
+  (n.div_rem_floor(divisor) else panic("no skill needs 0 months")).quotient
+}
+
+// Measures the preferred skills. Their shares are added exactly, and only the sum is rounded down.
+fn weigh(jobs: [Job], wanted: Preferred, as_of: Start) -> (List<Finding>, Points) {
+  claim never panics except ["deep recursion"]
+  claim result.0.size == wanted.size
+  claim every at, each in wanted { describes(result.0[at], jobs, each.need.value, as_of) }
+  claim result.1.units == total_worth(jobs, wanted, as_of) / denominator(wanted)
+
+  findings = wanted.map(preference => measure(jobs, preference.need.value, as_of))
+  parts = common_denominator(wanted)
+  var total = Integer.from_int(0)
+  for at, preference in wanted {
+    invariant total.value()
+      == wanted[..at].sum(each => worth(jobs, each, as_of, denominator(wanted)))
+    invariant 0 <= total.value() <= at * 10_000 * parts.value()
+
+    proof a_weight_is_a_ceiling(jobs, preference, as_of, parts.value())
+    total = total.add(worth_of(preference, findings[at], parts))
+  }
+
+  proof quotient_bound(total.value(), parts.value(), 300_001)
+  score = quotient(total, parts).to_int() else panic("it's at most the sum of the weights")
+  (findings, Points.units(score))
 }
 
 pub fn assess(jobs: [Job], wanted: Criteria, as_of: Start) -> Assessment {
@@ -177,7 +210,6 @@ pub fn assess(jobs: [Job], wanted: Criteria, as_of: Start) -> Assessment {
     describes(result.preferred[at], jobs, preference.need.value, as_of)
   }
 
-  claim result.preferred_score.units == wanted.preferred.sum(each => points(jobs, each, as_of))
   claim result.preferred_score.units
     == total_worth(jobs, wanted.preferred, as_of) / denominator(wanted.preferred)
   claim result.required_months.units == wanted.required.sum(need => credit(jobs, need, as_of))
@@ -187,16 +219,7 @@ pub fn assess(jobs: [Job], wanted: Criteria, as_of: Start) -> Assessment {
 
   required = wanted.required.map(need => measure(jobs, need, as_of))
   proof only_lacks_are_short(required)
-  preferred = wanted.preferred.map(preference => measure(jobs, preference.need.value, as_of))
-  var preferred_score: Points = 0
-  for at, preference in wanted.preferred {
-    invariant preferred_score.units == wanted.preferred[..at].sum(each => points(jobs, each, as_of))
-
-    spec need = preference.need.value
-    proof met_and_unmet_add_up(preference.weight, need.months, shortfall(jobs, need, as_of))
-    preferred_score += points_for(preference, preferred[at])
-  }
-
+  (preferred, preferred_score) = weigh(jobs, wanted.preferred, as_of)
   Assessment {
     verdict: verdict_on(required, wanted.near_miss_percent),
     lacks: required.filter(finding => finding.months_short > 0),
@@ -268,31 +291,37 @@ pub proof fn more_credit_never_ranks_lower(
   claim ahead.required_months >= behind.required_months
   claim ahead.months_short <= behind.months_short
 
+  spec parts = denominator(wanted.preferred)
   prove every each in wanted.preferred {
-    points(less, each, as_of) <= points(more, each, as_of)
+    worth(less, each, as_of, parts) <= worth(more, each, as_of, parts)
   } by {
-    more_credit_never_scores_less(less, more, each, as_of)
+    more_credit_is_never_worth_less(less, more, each, as_of, parts)
   }
+
+  more_worth_never_scores_less(less, more, wanted, as_of)
 
   prove every need in wanted.required {
     shortfall(more, need, as_of) <= shortfall(less, need, as_of)
   }
 }
 
-proof fn more_credit_never_scores_less(
+proof fn more_credit_is_never_worth_less(
   less: [Job],
   more: [Job],
   preference: Preference,
   as_of: Start,
+  parts: Int,
 ) {
+  require parts >= 1
   require credit(less, preference.need.value, as_of) <= credit(more, preference.need.value, as_of)
-  claim points(less, preference, as_of) <= points(more, preference, as_of)
+  claim worth(less, preference, as_of, parts) <= worth(more, preference, as_of, parts)
 }
 
 // However long a career in one preferred skill, it can't outweigh what the manager gave that skill.
 // The whole weight takes all of the months.
-pub proof fn a_weight_is_a_ceiling(jobs: [Job], preference: Preference, as_of: Start) {
-  claim 0 <= points(jobs, preference, as_of) <= 100 * preference.weight
-  claim (points(jobs, preference, as_of) == 100 * preference.weight)
+pub proof fn a_weight_is_a_ceiling(jobs: [Job], preference: Preference, as_of: Start, parts: Int) {
+  require parts >= 1, parts % preference.need.value.months == 0
+  claim 0 <= worth(jobs, preference, as_of, parts) <= 100 * preference.weight * parts
+  claim (worth(jobs, preference, as_of, parts) == 100 * preference.weight * parts)
     == reaches(jobs, preference.need.value, as_of, 100)
 }

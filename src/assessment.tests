@@ -1,4 +1,5 @@
 import format { Flat }
+import ./criteria { Weight }
 import ./samples { job, month, related, skill_named }
 
 // As of 2026-12, this is 12 months of Go since 2025-01, with half credit for Rust.
