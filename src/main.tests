@@ -439,6 +439,62 @@ test "a skill that's pasted from a document earns the same as one that's typed" 
   })
 }
 
+fn three_years_of(skill: Str) -> Text {
+  `{"employer":"Acme","title":"Engineer","start":"2020-01","end":"2022-12","skills":["$"]}`.replace(
+    "$",
+    skill,
+  )
+}
+
+fn two_years_required(skill: Str) -> Text {
+  `{"required":[{"skill":"$","months":24}]}`.replace("$", skill)
+}
+
+test "a phone's punctuation earns the same as a keyboard's, but another alphabet doesn't" {
+  (held, wanted, months) = each(
+    ("Children\u{2019}s nursing", "children's nursing", "36.00"),
+    ("scikit\u{2013}learn", "scikit-learn", "36.00"),
+    ("Ｃ＋＋", "C++", "36.00"),
+    ("\u{421}++", "C++", "0.00"),
+  )
+
+  with_server(() => {
+    (max, ann) = (add_account("max", "manager"), sign_up("ann"))
+    opening = post_opening(max, two_years_required(wanted)).int_at("id")
+    expect ann.post("/jobs", three_years_of(held)).status() == 201
+    expect apply_to(ann, opening).json_at("assessment.required_months") == months
+  })
+}
+
+test "a full-width name is totaled with the plain one, and can't be required beside it" {
+  with_server(() => {
+    ann = sign_up("ann")
+    for skill in ["ｓｑｌ", "sql"] { _ = add_job(ann, "2020-01", "2022-12", skill) }
+    expect ann.get("/experience").json_at("skills") == `[{"skill":"sql","months":36.00}]`
+
+    both = `{"required":[{"skill":"C++","months":24},{"skill":"Ｃ＋＋","months":24}]}`
+    refused = post_opening(add_account("max", "manager"), both)
+    expect refused.status() == 400 and refused.contains("can't require a skill twice")
+  })
+}
+
+test "an opening that was saved with a full-width name and the plain one still takes applications" {
+  old_rows: [Sql] = [
+    "insert into account (name, role) values ('max', 'manager')",
+    """
+      insert into opening (manager_id, title, as_of, criteria)
+      values (2, 'Engineer', '2027-03',
+        '\{"required": [\{"skill": "c++", "months": 24}, \{"skill": "ｃ＋＋", "months": 24}]}')
+      """,
+  ]
+
+  test_db.run(main, database.Migrations.steps[..10], inserts: old_rows, () => {
+    ann = applied(1, "ann", [("2020-01", "2022-12", "C++")])
+    expect ann.get("/openings/1").text_at("criteria.required.1.skill") == "ｃ＋＋"
+    expect ann.get("/applications").text_at("items.0.verdict") == "qualified"
+  })
+}
+
 test "rows from when look-alike names were different skills still load, and now match" {
   old_rows: [Sql] = [
     "insert into account (name, role) values ('ann', 'applicant'), ('max', 'manager')",
