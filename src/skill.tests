@@ -30,14 +30,38 @@ test "nor does the kind or the number of the spaces between words" {
   }
 }
 
+// Each character that stands for a plain one. The full-width forms are in the order of ASCII.
+fn plain_forms() -> Map<Char, Char> {
+  var forms = Map<Char, Char>()
+  for hyphen in "\u{2010}\u{2011}\u{2013}".chars { forms[hyphen] = '-' }
+  for apostrophe in "\u{2018}\u{2019}".chars { forms[apostrophe] = '\'' }
+  for at in 0..94 {
+    forms[Char.of(u32(0xff01 + at)) else panic("that's a character")] = Char(u8(0x21 + at))
+  }
+
+  forms
+}
+
 expect skill_named(each("Objective-C", "Objective\u{2010}C", "Objective\u{2011}C")).key
   == "objective-c"
 
-test "whatever can be seen still tells two skills apart" {
+// An accent joins a plain letter and not a full-width one, and a sigma's case depends on what's
+// next.
+test "a curly apostrophe, an en dash or a full-width form is its plain one, wherever it stands" {
+  for form, plain in plain_forms() {
+    for name in ["#", "a#b", "## #", "#\u{301}", "#\u{200b}\u{338}", "ΑΣ#Α", "Α#Σ"] {
+      expect skill_named(name.replace("#", "{form}")).key
+        == skill_named(name.replace("#", "{plain}")).key
+    }
+  }
+}
+
+test "whatever else can be seen still tells two skills apart" {
   hidden = Set.of(chars_with("Default_Ignorable_Code_Point") + chars_with("White_Space"))
+  forms = plain_forms()
   for code in 0x21..0x2_0000 {
     seen = Char.of(u32(code)) else continue
-    if hidden.has(seen) or seen is '\u{2010}' | '\u{2011}' { continue }
+    if hidden.has(seen) or forms.has(seen) { continue }
     expect skill_named("c{seen}").key == unicode.name_key("c{seen}")
   }
 }
