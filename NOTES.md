@@ -12,8 +12,6 @@
   even if the related skill is also one of the opening's preferred skills.
 - **What ranks those who qualify?** Their preferred skills, and then their months in the required
   ones.
-- **Should letters that only look alike match?** They don't, so "C++" with a Cyrillic С, or in
-  full-width letters, is another skill, and earns nothing.
 - **Should one account's requests be limited?** They aren't. An applicant with the largest history
   can slow everyone else by reading it or applying over and over.
 
@@ -47,6 +45,11 @@
 - Credit isn't passed along: a skill that's related to a related skill earns nothing.
 - Criteria need at least one required skill. They're refused if they need more months than their
   window has, or name a skill twice in one list. A skill may be both required and preferred.
+- An opening that was saved with two names that are now one skill keeps both. Each is a need of its
+  own, so each adds to `required_months` or to `preferred_score`.
+- Beyond case, spaces and invisible characters, only these match another character: U+2010, U+2011
+  and U+2013 the hyphen, U+2018 and U+2019 the apostrophe, and U+FF01 to U+FF5E their ASCII forms.
+  Letters of different alphabets never match.
 - Skills are shown in lower case. There are no synonyms, so "golang" isn't "go". The totals show one
   plain name for all of a skill's spellings.
 - Names, employers and titles are shown as they were sent, even if they're invisible, or have a mark

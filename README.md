@@ -41,8 +41,10 @@ Ann has 18 months of Go, and half credit for the 5 months of Rust that don't ove
 
 ## How applicants are screened
 - **Months.** A job covers the calendar months from `start` to `end`, both included. One with no
-  `end` is still held. Skills are matched by name, ignoring case, invisible characters, the kind and
-  number of spaces, and whether a hyphen is plain or non-breaking.
+  `end` is still held. Skills are matched by name, ignoring case, invisible characters, and the kind
+  and number of spaces. A non-breaking hyphen or an en dash is a hyphen, a curly apostrophe is a
+  straight one, and a full-width form, as in "Ｃ＋＋", is its plain one. Letters of different alphabets
+  stay different, even if they look alike, so "C++" with a Cyrillic С earns nothing toward "C++".
 - **Credit.** A month earns 1 toward a skill if any job in it used that skill. Otherwise it earns the
   highest `percent` among the `related` skills that were used in it. Nothing is rounded.
 - **Recency.** Months count up to and including the opening's `as_of`, the month in which it was
@@ -107,7 +109,7 @@ long as src/access.stet offers no second way to change applications:
   read the right opening, read the right jobs and store what they're given.
 - They're about calls that return, and don't say that a request is accepted, or what its reply shows.
 - They take two skills to be the same if their keys are. Making a key from a name is only tested,
-  with every kind of space and invisible character.
+  with every kind of space, every invisible character and every one that has a plain form.
 - They cover what this build saves. If a later one changes how people are assessed, the applications
   that are already saved keep their assessments.
 

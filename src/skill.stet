@@ -19,20 +19,25 @@ pub Skill is Shown, FromText {
 // The same skill, under the one name that all of its spellings share.
 pub fn Skill.plain(self) -> Skill { Skill { name: @key, key: @key } }
 
-// Drops what can't be seen, and has one plain space between words, and plain hyphens.
+// Drops what can't be seen, and has one plain space between words, plain hyphens and apostrophes,
+// and no full-width forms of ASCII.
 fn key_of(name: Str) -> Text {
   var typed = ""
   for c in name.chars {
     if c.is_space() {
       if not typed.ends_with(" ") { typed.push(' ') }
-    } else if c is '\u{2010}' | '\u{2011}' {
+    } else if c is '\u{2010}' | '\u{2011}' | '\u{2013}' {
       typed.push('-')
+    } else if c is '\u{2018}' | '\u{2019}' {
+      typed.push('\'')
+    } else if c is '\u{ff01}'..='\u{ff5e}' {
+      typed.push(u8(Int(c) - 0xff01 + '!'))
     } else if not unicode.is_default_ignorable(c) {
       typed.push_char(c)
     }
   }
 
-  // What was dropped may have stood between a letter and its accent, or beyond the last space.
+  // A letter may now be able to join its accent, and a space may now be at an end.
   if typed == name { typed } else { unicode.name_key(typed) }
 }
 
