@@ -495,6 +495,25 @@ test "an opening that was saved with a full-width name and the plain one still t
   })
 }
 
+test "a job with a skill that can't be seen is refused, but one that's already saved still counts" {
+  old_rows: [Sql] = [
+    "insert into account (name, role) values ('ann', 'applicant')",
+    """
+      insert into job (applicant_id, employer, title, start_month, end_month, skills)
+      values (2, 'Acme', 'Engineer', '2020-01', '2022-12', array['go', '\u{200b}'])
+      """,
+  ]
+
+  test_db.run(main, database.Migrations.steps[..10], inserts: old_rows, () => {
+    ann = with_token("ann", admin().post("/accounts/2/token", "").text_at("token"))
+    expect ann.post("/jobs", job_json("2020-01", "", "go \u{200b}")).status() == 400
+    expect ann.get("/jobs").json_at("items.0.skills") == json.encode(["go", "\u{200b}"])
+
+    opening = post_opening(add_account("max", "manager"), two_years_required("go")).int_at("id")
+    expect apply_to(ann, opening).json_at("assessment.required_months") == "36.00"
+  })
+}
+
 test "rows from when look-alike names were different skills still load, and now match" {
   old_rows: [Sql] = [
     "insert into account (name, role) values ('ann', 'applicant'), ('max', 'manager')",
