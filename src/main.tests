@@ -945,6 +945,39 @@ test "a need has the same limits, whether it's required or preferred" {
   })
 }
 
+test "wherever a skill is sent, one with nothing visible gets the same refusal as an empty one" {
+  unseen =
+    each("\u{200b}", "\u{feff} \u{ad}\u{a0}\u{2060}", "\u{3164}", "\u{e0041}", "\u{7f} \u{2800}")
+  with_server(() => {
+    (max, ann) = (add_account("max", "manager"), sign_up("ann"))
+    edited = "/jobs/{add_job(ann, "2025-01", "", "go")}"
+    before = (row_counts(), ann.get("/jobs").body)
+
+    job = `{"employer":"Acme","title":"Engineer","start":"2025-01","skills":["go","$"]}`
+    var requests: List<(TestClient, Text, Text, Text)> = [
+      (ann, "POST", "/jobs", job),
+      (ann, "PUT", edited, job),
+    ]
+    go = `{"skill":"go","months":1}`
+    for need in [
+      `{"skill":"$","months":1}`,
+      `{"skill":"c","months":1,"related":[{"skill":"d","percent":5},{"skill":"$","percent":5}]}`,
+    ] {
+      for lists in ["\"required\":[{go},{need}]", "\"required\":[{go}],\"preferred\":[{need}]"] {
+        requests.push((max, "POST", "/openings", opening_with(lists)))
+      }
+    }
+
+    for (client, method, path, body) in requests {
+      refused = client.new_request(method, path, body.replace("$", unseen)).send()
+      expect refused.status() == 400
+      expect refused.body == client.new_request(method, path, body.replace("$", "")).send().body
+    }
+
+    expect before == (row_counts(), ann.get("/jobs").body)
+  })
+}
+
 test "a page has up to 100 items" {
   with_server(() => {
     (max, ann) = (add_account("max", "manager"), sign_up("ann"))
