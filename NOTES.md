@@ -50,6 +50,9 @@
 - Beyond case, spaces and invisible characters, only these match another character: U+2010, U+2011
   and U+2013 the hyphen, U+2018 and U+2019 the apostrophe, and U+FF01 to U+FF5E their ASCII forms.
   Letters of different alphabets never match.
+- A new or edited job, or a new opening, is refused if a skill has nothing visible in it, as it is
+  for an empty one. Control characters and the Braille blank aren't visible. Such a skill that's
+  already saved still loads and is listed, but has to be taken out when its job is edited.
 - Skills are shown in lower case. There are no synonyms, so "golang" isn't "go". The totals show one
   plain name for all of a skill's spellings.
 - Names, employers and titles are shown as they were sent, even if they're invisible, or have a mark

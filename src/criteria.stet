@@ -36,6 +36,17 @@ pub type NewCriteria = Criteria
     are_distinct(it.preferred.map(each => each.need.value.skill)), "can't prefer a skill twice",
     it.needs().all(need => are_distinct(need.skills())), "can't relate a skill twice, or to itself"
 
+// This isn't a part of NewCriteria, since a `where` couldn't name the one skill at fault.
+pub fn Criteria.check_visible(self, field: Str) {
+  for at, need in @required { need.check_visible("{field}.required[{at}]") }
+  for at, each in @preferred { each.need.value.check_visible("{field}.preferred[{at}]") }
+}
+
+fn Need.check_visible(self, field: Str) {
+  @skill.check_visible("{field}.skill")
+  for at, other in @related { other.skill.check_visible("{field}.related[{at}].skill") }
+}
+
 fn Criteria.needs(self) -> List<Need> { @required + @preferred.map(each => each.need.value) }
 
 fn Need.skills(self) -> List<Skill> { [@skill] + @related.map(other => other.skill) }

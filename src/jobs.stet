@@ -32,7 +32,9 @@ fn list_jobs(applicant: Applicant) -> JobList {
   JobList { items: db.all<SavedJob>("select * from {jobs} order by start_month, entry_order") }
 }
 
-fn refuse_future_dates(job: Job) {
+// What a job has to meet when it's sent, and a saved one needn't.
+fn check_sent(job: Job) {
+  for at, skill in job.skills { skill.check_visible("skills[{at}]") }
   if job.is_dated_after(history.this_month()) {
     fail error.bad_request("a job's dates can't be in the future", code: "future_date")
   }
@@ -43,7 +45,7 @@ fn refuse_future_dates(job: Job) {
 fn new_job_id() -> Int { 1 + clock.random_id(999_999_999_999_999) }
 
 fn add_job(applicant: Applicant, edit tx: Tx, job: Job) -> Created<SavedJob> {
-  refuse_future_dates(job)
+  check_sent(job)
   jobs = access.own_jobs(applicant)
   if row.required(tx.one<Int>("select count(*) from {jobs}")) >= max_jobs {
     fail error.conflict("the work history is full", code: "too_many_jobs")
@@ -59,7 +61,7 @@ fn add_job(applicant: Applicant, edit tx: Tx, job: Job) -> Created<SavedJob> {
 
 // Someone else's job gets 404, as if it didn't exist.
 fn replace_job(applicant: Applicant, edit tx: Tx, id: Int, job: Job) -> SavedJob {
-  refuse_future_dates(job)
+  check_sent(job)
   error.found(tx.execute_one<SavedJob>("""
     update {access.own_jobs(applicant)}
     set employer = {job.employer}, title = {job.title}, start_month = {job.start},

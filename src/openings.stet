@@ -54,6 +54,7 @@ fn show_opening(_: SignedIn<Text>, id: Int) -> Opening {
 data NewOpening is Json { title: Label, criteria: NewCriteria }
 
 fn post_opening(manager: Manager, edit tx: Tx, new: NewOpening) -> Created<Opening> {
+  new.criteria.check_visible("criteria")
   Created(row.required(tx.execute_one<Opening>("""
     insert into {access.own_openings(manager)} (title, as_of, criteria)
     values ({new.title}, {history.this_month()}, {AsText(new.criteria)}) returning *

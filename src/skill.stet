@@ -1,3 +1,4 @@
+import error
 import unicode
 import ./label { Label }
 
@@ -18,6 +19,21 @@ pub Skill is Shown, FromText {
 
 // The same skill, under the one name that all of its spellings share.
 pub fn Skill.plain(self) -> Skill { Skill { name: @key, key: @key } }
+
+// Refuses a newly sent skill that has nothing visible in it, in the same words as an empty one.
+// `read` can't, since an earlier build saved such skills, and they still have to load.
+pub fn Skill.check_visible(self, field: Str) {
+  _ = error.check_field(
+    field,
+    @key.chars.first_where(c => is_visible(c)),
+    "must be one line of 1 to 60 characters",
+  )
+}
+
+// A key has already lost the other invisible characters. U+2800 is the blank in Braille.
+fn is_visible(c: Char) -> Bool {
+  not c.is_space() and unicode.category(c) != :control and c != '\u{2800}'
+}
 
 // Drops what can't be seen, and has one plain space between words, plain hyphens and apostrophes,
 // and no full-width forms of ASCII.

@@ -67,3 +67,16 @@ test "whatever else can be seen still tells two skills apart" {
 }
 
 expect skill_named("a b") != skill_named(each("ab", "a-b"))
+
+test "a name is refused exactly if it has nothing but invisible characters and blanks" {
+  unseen = Set.of(chars_with("Default_Ignorable_Code_Point") + chars_with("White_Space"))
+  for code in 0x20..0xf_0000 {
+    c = Char.of(u32(code)) else continue
+    skill = skill_named("\u{200b} {c}\u{200b}")
+    if unseen.has(c) or code is 0x7f..=0x9f | 0x2800 {
+      expect skill.check_visible("skill") fails _
+    } else {
+      expect skill.check_visible("skill") succeeds
+    }
+  }
+}
