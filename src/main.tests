@@ -8,7 +8,7 @@ import server/access_test { Customer }
 import server/db { Schema }
 import server/request_search
 import server/scenarios {
-  Reply, TestClient, anonymous, as_user, day, kill, move_clock, start, wait,
+  Reply, TestClient, anonymous, as_user, becomes_true, day, kill, move_clock, start, wait,
 }
 import server/test_db
 import server/two_worlds
@@ -822,6 +822,111 @@ test "a withdrawal between two pages makes nobody else go missing" {
     expect twins[2].delete("/openings/{opening}/application").status() == 204
     second = rita.get("{path}&after={first.text_at("next")}")
     expect second.text_at("items.0.name") == "bo" and second.text_at("items.1.name") == "ann"
+  })
+}
+
+// ## Upgrades
+
+// Account 2 is a manager, and 3 to 5 are applicants.
+const old_accounts: Sql = """
+  insert into account (name, role, token_hash)
+  select name, role, sha256(('the token of ' || name)::bytea)
+  from (values ('max', 'manager'), ('ann', 'applicant'), ('bo', 'applicant'), ('cy', 'applicant'))
+    as people (name, role)
+  """
+
+fn old_client(name: Str) -> TestClient { with_token(name, "the token of {name}") }
+
+// `start` doesn't wait for the server to listen. This returns as soon as it answers anything.
+fn start_and_wait() {
+  start([])
+  expect becomes_true(1m, () => anonymous().get("/healthz").end is :status(_))
+}
+
+// What applicants sent, which no upgrade may change.
+fn submissions() -> List<List<Text?>> {
+  test_db.rows(
+    "select applicant_id, opening_id, submitted_at, history from application order by 1, 2"
+  )
+}
+
+// Each row's version in Postgres, which any write changes.
+fn row_versions() -> List<List<Text?>> {
+  test_db.rows("select ctid from application order by applicant_id, opening_id")
+}
+
+// Cy has withdrawn, Ann has deleted her jobs, and the opening has closed. The old assessments'
+// findings are left out.
+test "an upgrade ranks a closed opening again, from the histories that were sent to it" {
+  old_rows: [Sql] = [
+    old_accounts,
+    """
+      insert into opening (manager_id, title, is_open, as_of, criteria)
+      values (2, 'Engineer', false, '2026-12', '\{"required": [\{"skill": "go", "months": 24}],
+        "preferred": [\{"skill": "sql", "months": 24}, \{"skill": "docker", "months": 24}]}')
+      """,
+    """
+      insert into application (applicant_id, opening_id, submitted_at, history, assessment) values
+      (3, 1, '2026-12-05 10:00:00.123456Z', '\{"jobs": [
+        \{"employer": "Acme", "title": "Engineer", "start": "2017-01", "skills": ["go"]},
+        \{"employer": "Acme", "title": "Engineer", "start": "2025-09", "skills": ["docker"]},
+        \{"employer": "Acme", "title": "Engineer", "start": "2026-05", "skills": ["sql"]}]}',
+        '\{"verdict": "qualified", "lacks": [], "required": [], "preferred": [],
+        "preferred_score": 0.99, "required_months": 120.00, "months_short": 0.00}'),
+      (4, 1, '2026-12-06 10:00:00Z', '\{"jobs": [
+        \{"employer": "Acme", "title": "Engineer", "start": "2025-01", "skills": ["go"]},
+        \{"employer": "Acme", "title": "Engineer", "start": "2026-01", "skills": ["sql", "docker"]}]}',
+        '\{"verdict": "qualified", "lacks": [], "required": [], "preferred": [],
+        "preferred_score": 1.00, "required_months": 24.00, "months_short": 0.00}')
+      """,
+  ]
+
+  test_db.run(main, database.Migrations.steps[..10], autostart: false, inserts: old_rows, () => {
+    (max, ann, sent) = (old_client("max"), old_client("ann"), submissions())
+    start_and_wait()
+    expect ranking(max, 1) == ["1 ann 1.00 120.00", "2 bo 1.00 24.00"]
+    expect old_client("cy").get("/applications").int_at("items.size") == 0
+
+    own = ann.get("/openings/1/application")
+    expect own.json_at("assessment.preferred_score") == "1.00"
+    expect own.text_at("submitted_at") == "2026-12-05T10:00:00.123456Z"
+    expect own.int_at("history.jobs.size") == 3
+    expect apply_to(ann, 1).status() == 409
+    expect sent == submissions()
+
+    upgraded = row_versions()
+    start_and_wait()
+    expect upgraded == row_versions()
+    expect ann.get("/openings/1/application").body == own.body
+  })
+}
+
+test "an upgrade puts an applicant on the same list as one who sends that history afterwards" {
+  old_rows: [Sql] = [
+    old_accounts,
+    """
+      insert into opening (manager_id, title, as_of, criteria)
+      values (2, 'Engineer', '2026-12', '\{"required": [\{"skill": "machine learning", "months": 24}]}')
+      """,
+    """
+      insert into application (applicant_id, opening_id, history, assessment)
+      values (3, 1, '\{"jobs": [\{"employer": "Acme", "title": "Engineer", "start": "2020-01",
+        "end": "2022-12", "skills": ["machine  learning"]}]}',
+        '\{"verdict": "unqualified", "lacks": [], "required": [], "preferred": [],
+        "preferred_score": 0.00, "required_months": 0.00, "months_short": 24.00}')
+      """,
+  ]
+
+  test_db.run(main, database.Migrations.steps[..10], inserts: old_rows, () => {
+    (max, ann, bo) = (old_client("max"), old_client("ann"), old_client("bo"))
+    expect ranking(max, 1) == ["1 ann 0.00 36.00"]
+    expect column(max, "/openings/1/{each("near-misses", "unqualified")}", "name") == ""
+    expect ann.get("/applications").text_at("items.0.verdict") == "qualified"
+
+    expect bo.post("/jobs", three_years_of("machine  learning")).status() == 201
+    expect apply_to(bo, 1).json_at("assessment")
+      == ann.get("/openings/1/application").json_at("assessment")
+    expect ranking(max, 1) == ["1 bo 0.00 36.00", "1 ann 0.00 36.00"]
   })
 }
 
