@@ -21,6 +21,7 @@ pub type Action =
   | edit_and_apply(Person, Career, Post)
   | withdraw(Person, Post)
   | close_senior
+  | upgrade  // from a build that assessed everyone wrongly. The lists are then as they should be.
 
 // The score is in hundredths of a point.
 data Entry { person: Person, post: Post, go: Int, score: Int }

@@ -756,6 +756,12 @@ fn follow(actions: [Action]) {
           expect max.post("/openings/{ids[Int(Post.senior)]}/close", "").status() == 204
           model.close_senior()
         }
+        :upgrade => {
+          sent = submissions()
+          assess_as_an_earlier_build()
+          start_and_wait()
+          expect sent == submissions()
+        }
       }
 
       for post in Post.all {
@@ -791,7 +797,10 @@ test "each applicant moves from list to list, and the ranks close up behind them
     :apply(:cy, post),
     :edit_and_apply(:ann, Career { go: 6, docker: 1 }, post),  // and back to first place
     :close_senior,
+    :edit_jobs(:ed, Career { go: 0, docker: 0 }),
+    :upgrade,
     :withdraw(:ann, post),
+    :upgrade,
     :withdraw(:ann, post),
     :apply(:ann, post),
   ])
@@ -853,6 +862,17 @@ fn submissions() -> List<List<Text?>> {
 // Each row's version in Postgres, which any write changes.
 fn row_versions() -> List<List<Text?>> {
   test_db.rows("select ctid from application order by applicant_id, opening_id")
+}
+
+// Stops the server, and leaves each assessment as a build with other rules might have saved it.
+fn assess_as_an_earlier_build() {
+  kill()
+  with db.Pool = db.new_pool(), db.Db = test_db.of_scene() {
+    _ = db.execute("""
+      update application set assessment = '\{"verdict": "near_miss", "lacks": [], "required": [],
+        "preferred": [], "preferred_score": 0.07, "required_months": 7.00, "months_short": 0.07}'
+      """)
+  }
 }
 
 // Cy has withdrawn, Ann has deleted her jobs, and the opening has closed. The old assessments'
@@ -927,6 +947,32 @@ test "an upgrade puts an applicant on the same list as one who sends that histor
     expect apply_to(bo, 1).json_at("assessment")
       == ann.get("/openings/1/application").json_at("assessment")
     expect ranking(max, 1) == ["1 bo 0.00 36.00", "1 ann 0.00 36.00"]
+  })
+}
+
+// Ann and Bo have applied to one opening, and Ann to another as well.
+fn set_up_old_applications() -> (TestClient, TestClient) {
+  (first, second) = (new_opening(), new_opening())
+  ann = applied(first, "ann", [("2020-01", "", "go sql")])
+  expect apply_to(ann, second).status() == 200
+  bo = applied(first, "bo", [])
+  assess_as_an_earlier_build()
+  (ann, bo)
+}
+
+test "whatever cuts an upgrade short, it's finished before any request is answered" {
+  set_time_limit(5m)
+  with_server(() => {
+    _ = set_up_old_applications()
+    sent = submissions()
+    simulate(() => {
+      start([])
+      wait(1s)
+    })
+
+    if anonymous().get("/healthz").end is not :status(_) { start_and_wait() }
+    expect_saved_assessments_are_earned()
+    expect sent == submissions()
   })
 }
 
