@@ -28,6 +28,9 @@
    lists. Those who qualify are ranked by their experience alone.
 7. Nobody has a lower `preferred_score` than someone whose preferred skills are worth no more in all.
    So only the sum is rounded, and never a skill's own share.
+8. Two applications to one opening with the same history have the same assessment, whichever build
+   first saved them.
+9. An upgrade never changes what an applicant submitted.
 
 ## Other rules
 - The service is for one employer. Every recruiter reads every opening's applications, and anyone
@@ -37,6 +40,8 @@
 - An application is a copy of the work history at that moment. Editing jobs doesn't change it until
   the applicant applies again, which they may do until the opening closes. They may withdraw at any
   time, which deletes it.
+- Nobody is notified when an upgrade changes a verdict or a rank, and the old assessment isn't kept.
+- A start that can't bring every assessment up to date fails, and answers no request.
 - An applicant isn't told their rank, since it depends on other people's assessments.
 - Among applicants who share a rank, the newest account is listed first.
 - Work histories are taken on trust, and nothing stops one person from having two accounts.

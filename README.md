@@ -13,6 +13,12 @@ That starts it on a development database. For your own, set `DATABASE_URL` and r
 It listens on `HOST` and `PORT`, which are 127.0.0.1 and 8080 unless you set them. Behind a proxy, set
 `HOSTS` to its public names, and `STET_BEHIND_PROXY=https`.
 
+**To upgrade, stop all of the older copies first,** or they'd go on saving assessments by their own
+rules. Before it answers a request, the new build works out again each assessment that other rules
+made, from the history saved with it, even if its opening has closed. So verdicts and ranks may change,
+but what applicants submitted doesn't. New copies may start together, and a start that's cut short is
+finished by the next.
+
 On an empty database, this posts an opening, applies to it, and shows the near miss:
 
     call() { curl -s -H "Authorization: Bearer $1" "127.0.0.1:8080$2" "${@:3}"; echo; }
@@ -98,20 +104,24 @@ most 100). A write may have an `idempotency-key` header, unless it makes a token
   score or more months short.
 - The totals behind `GET /experience` have just the history's skills, each with its exact months.
 
-**Proved** for every route, including any that's added later (the claims are in src/main.stet), as
-long as src/access.stet offers no second way to change applications:
-- An application is only saved with the assessment that its history earns, under its own opening's
+**Proved** for every route, including any that's added later, and for the upgrade (the claims are in
+src/main.stet), as long as src/access.stet offers no third way to change applications:
+- An application is only sent in with the assessment that its history earns, under its own opening's
   criteria and `as_of`. In the same transaction, that opening was found open, and that history was
   read for the same applicant.
+- An upgrade only replaces an assessment with the one that the application's saved history earns,
+  under its own opening's criteria and `as_of`. The server doesn't listen until that has succeeded.
 
 **Where the proofs stop:**
-- They don't see what a SQL statement does. So it's only tested that the three behind the last rule
-  read the right opening, read the right jobs and store what they're given.
+- They don't see what a SQL statement does. So it's only tested that those behind the last two rules
+  read the right opening and the right jobs, and store just what they're given, and that an upgrade
+  finds every assessment that's out of date.
 - They're about calls that return, and don't say that a request is accepted, or what its reply shows.
 - They take two skills to be the same if their keys are. Making a key from a name is only tested,
   with every kind of space, every invisible character and every one that has a plain form.
-- They cover what this build saves. If a later one changes how people are assessed, the applications
-  that are already saved keep their assessments.
+- An assessment is out of date if it wasn't saved with this build's `rules_version`, which a
+  programmer has to raise when the rules change. A test of a fixed sample of assessments and names
+  fails as a reminder, but only if the change shows in that sample.
 
 **Only tested:**
 - Privacy. Scenes are played twice, with a difference in one applicant's history and application.
@@ -122,14 +132,17 @@ long as src/access.stet offers no second way to change applications:
   step as people apply, withdraw and apply again. On the built server that's done for 500 applicants,
   with preferred scores and ties across pages.
 - That what's in the database agrees, by working out each saved assessment again from its rows.
+- That an upgrade changes no history or `submitted_at`, brings back no withdrawn application, and
+  leaves alone what's up to date. It's tried with faults, with two copies, and beside new applications.
+- That a new skill with nothing visible in it is refused, and that a saved one still loads.
 - Who may use each route, and that each account has just one token that works.
 - The order of jobs and of the totals by skill, and that those list each skill once.
 - Each size and range in NOTES.md, at its edge and one past it, and the limit on sign-ups.
 - Requests that race, lost replies and crashes, and the largest history and criteria.
 
-**Checked as it's built:** a statement can only reach a table through src/access.stet. Only saving
-and withdrawing can use its function for changing applications, and no statement changes an opening's
-criteria or its `as_of`.
+**Checked as it's built:** a statement can only reach a table through src/access.stet. Only applying,
+withdrawing and the upgrade can use its functions for changing applications, and no statement changes
+an opening's criteria or its `as_of`.
 
 **Checked at run time:**
 - By the database, whoever writes to it: an opening's criteria and `as_of` never change, a closed one

@@ -12,6 +12,7 @@ import server/row
 import server/row_ids
 import server/tables
 import server/verbs { NoDatabase }
+import ./assessment { rules_version }
 
 // ## Callers
 
@@ -167,10 +168,18 @@ pub fn own_applications(applicant: Applicant) -> sql.Rows<Applications> {
   Applications.readable(applicant.user.owner())
 }
 
-// This has to stay the only way to write the table, since main.stet's rules say who may call it.
+// This and `outdated_applications` have to stay the only ways to write the table, since main.stet's
+// rules say who may call them.
 pub fn own_applications_to_change(applicant: Applicant) -> sql.Writable<Applications> {
   tables.any_owner_references<Applications>()  // They may apply to any manager's opening.
   Applications.writable(applicant.user.owner())
+}
+
+// Everyone's applications that were assessed by other rules than this build's.
+pub fn outdated_applications() -> sql.Writable<Applications, sql.Everyone> {
+  Applications.whole()
+    .shared()
+    .where("(assessment ->> 'rules_version')::bigint is distinct from {rules_version}")
 }
 
 pub fn applications_for(reviewer: Reviewer) -> sql.Rows<Applications> {

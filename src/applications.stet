@@ -79,7 +79,7 @@ fn save(
 ) {
   tx.execute("""
     insert into {access.own_applications_to_change(applicant)} (opening_id, history, assessment)
-    values ({opening_id}, {AsText(history)}, {AsText(assessed)})
+    values ({opening_id}, {AsText(history)}, {assessed.stamped()})
     on conflict (applicant_id, opening_id) do update
     set history = excluded.history, assessment = excluded.assessment, submitted_at = now()
     """)

@@ -1,6 +1,7 @@
 // Measures a work history against an opening's criteria.
 import big { Integer }
-import json { Json }
+import format { Flat }
+import json { AsText, Json }
 import sql { Row }
 import ./criteria { Criteria, MonthCount, Need, Preference, Preferred }
 import ./experience { Months, earned, earned_from_related, months_in, related_is_the_rest }
@@ -34,6 +35,19 @@ pub data Assessment {
 }
 
 pub Assessment is Json { is_saved = true }
+
+// Raise this with any change to what a history earns, including which names are one skill. The next
+// start then works out every saved assessment again.
+pub const rules_version = 1
+
+// An assessment as it's saved. The version is in the same JSON, and not in a column of its own, so
+// that a build which knows of no versions can't replace the one and leave the other.
+pub data Stamped { rules_version: Int, assessment: Flat<Assessment> }
+pub Stamped is Json { is_saved = true }
+
+pub fn Assessment.stamped(self) -> AsText<Stamped> {
+  AsText(Stamped { rules_version, assessment: Flat(self) })
+}
 
 // ## The rules, in hundredths of a month
 

@@ -1,4 +1,7 @@
+import codec
 import format { Flat }
+import random
+import sha256
 import ./criteria { Weight }
 import ./samples { job, month, related, skill_named }
 
@@ -196,4 +199,43 @@ test "parts of many skills add up exactly" (shares: Shares, weight: Weight) {
   exact = shares.sum(((needed, held)) => 27_720 * weight * min(held, needed) / needed)
   expect score_for(shares.map(((needed, held)) => (Int(needed), Int(held))), weight)
     == Points.units(100 * exact / 27_720)
+}
+
+// ## The version of the rules
+
+// If this fails, a history now earns something else, and saved assessments would disagree with new
+// ones. Raise `rules_version`, and then put it here with the new digest.
+test "the rules don't change without their version" {
+  var earned = ""
+  for code in 0x20..0x2_0000 {
+    letter = Char.of(u32(code)) else continue
+    earned.add(skill_named("a{letter}b").key)
+  }
+
+  var rng = random.new(1)
+  for _ in 0..500 {
+    jobs = List.filled_by(rng.below(6), _ => seeded_job(edit rng))
+    wanted = Criteria {
+      required: [seeded_need(edit rng, :go), seeded_need(edit rng, :sql)],
+      preferred: Tool.all.map(tool => {
+        Preference { need: Flat(seeded_need(edit rng, tool)), weight: 1 + rng.below(100) }
+      }),
+    }
+
+    earned.add(json.encode(assess(jobs, wanted, month("2026-12"))))
+  }
+
+  expect (rules_version, codec.hex(sha256.sha256(earned)[..8])) == (1, "448eda2a61115adc")
+}
+
+fn seeded_job(edit rng: random.Rng) -> Job {
+  length: Few? = if rng.below(4) == 0 { none } else { 1 + rng.below(12) }
+  (tool, other_tool) = (Tool.all[rng.below(3)], Tool.all[rng.below(3)])
+  DrawnJob { began: rng.below(40) - 3, length, tool, other_tool }.real()
+}
+
+fn seeded_need(edit rng: random.Rng, tool: Tool) -> Need {
+  slack: Few? = if rng.below(2) == 0 { none } else { 1 + rng.below(12) }
+  next_percent = 1 + rng.below(99)
+  DrawnNeed { months: 1 + rng.below(12), slack, next_percent, other_percent: none }.real(tool)
 }

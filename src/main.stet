@@ -15,9 +15,10 @@ import ./assessment { assess }
 import ./database
 import ./jobs
 import ./openings
+import ./reassessment
 import ./review
 
-// Every application that's saved has the assessment that its history earns, under the criteria and
+// Every application that's sent has the assessment that its history earns, under the criteria and
 // `as_of` of its own opening. That opening was open, and the history was the applicant's own, in
 // the same transaction.
 claim before applications.save(_, _, opening_id, history, assessed) inside db.change {
@@ -35,6 +36,26 @@ claim before applications.save(applicant, _, _, history, _) inside db.change {
 }
 
 claim never uses access.own_applications_to_change except [applications.save, applications.withdraw]
+
+// The only other write replaces an assessment, whether or not its opening is open. The new one is
+// what the history that's saved with it earns, under the criteria and `as_of` of its own opening.
+claim before reassessment.save(sent, assessed) {
+  any reassessment.find_outdated(opening_id, _) returned found {
+    found == some(sent) and any reassessment.find_opening(id) returned opening {
+      id == opening_id
+        and assessed == assess(sent.history.value.jobs, opening.criteria.value, opening.as_of)
+    }
+  }
+}
+
+claim never uses access.outdated_applications except [
+  reassessment.list_outdated,
+  reassessment.find_outdated,
+  reassessment.save,
+]
+
+// No request is answered until that's done.
+claim before http.serve { reassessment.bring_up_to_date returned _ }
 
 fn add_routes(edit router: http.Router<Text>) {
   accounts.add_routes(edit router)
@@ -69,6 +90,7 @@ fn main() {
   // handler has checked is still true when it commits.
   var opened = db.open_from_settings(db.all_serializable())
   opened.migrate<database.Migrations>()
+  with Db = opened { reassessment.bring_up_to_date() }
 
   // Up to four cores serve requests. They share what's created above, and the database's
   // connections. Each has its own copy of anything that's created inside this call.

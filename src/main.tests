@@ -864,9 +864,8 @@ fn row_versions() -> List<List<Text?>> {
   test_db.rows("select ctid from application order by applicant_id, opening_id")
 }
 
-// Stops the server, and leaves each assessment as a build with other rules might have saved it.
+// Leaves each assessment as a build with other rules might have saved it.
 fn assess_as_an_earlier_build() {
-  kill()
   with db.Pool = db.new_pool(), db.Db = test_db.of_scene() {
     _ = db.execute("""
       update application set assessment = '\{"verdict": "near_miss", "lacks": [], "required": [],
@@ -965,6 +964,7 @@ test "whatever cuts an upgrade short, it's finished before any request is answer
   with_server(() => {
     _ = set_up_old_applications()
     sent = submissions()
+    kill()
     simulate(() => {
       start([])
       wait(1s)
@@ -973,6 +973,45 @@ test "whatever cuts an upgrade short, it's finished before any request is answer
     if anonymous().get("/healthz").end is not :status(_) { start_and_wait() }
     expect_saved_assessments_are_earned()
     expect sent == submissions()
+  })
+}
+
+test "a start only assesses those whom another build assessed, be it older or newer" {
+  with_server(() => {
+    opening = new_opening()
+    for name in ["ann", "bo", "cy"] { _ = applied(opening, name, [("2020-01", "", "go sql")]) }
+    with db.Pool = db.new_pool(), db.Db = test_db.of_scene() {
+      _ = db.execute("""
+        update application set assessment = assessment || jsonb_build_object(
+          'verdict', 'near_miss', 'rules_version', {assessment.rules_version + each(-1, 1)}::bigint)
+        where applicant_id = 4
+        """)
+    }
+
+    before = row_versions()
+    start_and_wait()
+    expect_saved_assessments_are_earned()
+    after = row_versions()
+    expect [0, 1, 2].map(at => before[at] == after[at]) == [true, false, true]
+  })
+}
+
+test "copies that upgrade together undo no withdrawal, and no application that's sent meanwhile" {
+  set_time_limit(5m)
+  with_server(() => {
+    (ann, bo) = set_up_old_applications()
+    _ = add_job(ann, "2020-01", "", "docker")
+    with db.Pool = db.new_pool(), db.Db = test_db.of_scene() {
+      _ = simulate(only: [], () => tasks.map_index(4, i => match i {
+        0 => expect apply_to(ann, 1).status() == 200
+        1 => expect bo.delete("/openings/1/application").status() == 204
+        else => reassessment.bring_up_to_date()
+      }))
+    }
+
+    expect_saved_assessments_are_earned()
+    expect test_db.rows("select opening_id, preferred_score from application order by 1")
+      == [["1", "2.00"], ["2", "0.00"]]
   })
 }
 
