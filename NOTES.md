@@ -1,19 +1,9 @@
 # Notes
 
 ## Open questions about the spec
-- **What does "how recent it must be" mean?** Here, only the months inside the window count: "24
-  months within the last 60". The other reading, where a whole career counts as long as the skill
-  was used lately, would let one recent month revive ten old years.
-- **Recent as of when?** As of the month in which the opening was posted, so that all of its
-  applicants are measured alike, whenever they apply. Work done after that month doesn't count.
-- **How narrow is a near miss?** The applicant has at least 75% of the months of *every* required
-  skill. A manager may choose another share for an opening.
-- **May related skills alone meet a requirement?** Yes, since the manager listed them. That holds
-  even if the related skill is also one of the opening's preferred skills.
-- **What ranks those who qualify?** Their preferred skills, and then their months in the required
-  ones.
-- **Should one account's requests be limited?** They aren't. An applicant with the largest history
-  can slow everyone else by reading it or applying over and over.
+- **Should a skill count twice in an old opening that names it twice?** One that was saved with both
+  "C++" and "Ｃ＋＋" keeps both needs, since criteria never change. So that skill adds twice to
+  `required_months` or `preferred_score`, for all of its applicants alike. New openings can't do this.
 
 ## Rules that must always hold
 1. A calendar month counts once toward a skill, however many of my jobs overlapped in it.
@@ -33,6 +23,14 @@
 9. An upgrade never changes what an applicant submitted.
 
 ## Other rules
+- Recency is a window, as in "24 months within the last 60". Only the months inside it count, so one
+  recent month doesn't revive older ones.
+- That window ends in the month in which the opening was posted, whenever someone applies. Work done
+  after that month doesn't count.
+- A near miss has at least 75% of the months of *every* required skill, unless the manager chooses
+  another share for the opening.
+- Related skills alone may meet a requirement, even if they're also among the preferred skills.
+- Those who qualify are ranked by the `preferred_score` that's shown, and then by `required_months`.
 - The service is for one employer. Every recruiter reads every opening's applications, and anyone
   who's signed in reads every opening's criteria.
 - An opening's criteria can't be changed, and a closed one can't be reopened. To change either, post
@@ -50,14 +48,13 @@
 - Credit isn't passed along: a skill that's related to a related skill earns nothing.
 - Criteria need at least one required skill. They're refused if they need more months than their
   window has, or name a skill twice in one list. A skill may be both required and preferred.
-- An opening that was saved with two names that are now one skill keeps both. Each is a need of its
-  own, so each adds to `required_months` or to `preferred_score`.
 - Beyond case, spaces and invisible characters, only these match another character: U+2010, U+2011
   and U+2013 the hyphen, U+2018 and U+2019 the apostrophe, and U+FF01 to U+FF5E their ASCII forms.
   Letters of different alphabets never match.
 - A new or edited job, or a new opening, is refused if a skill has nothing visible in it, as it is
   for an empty one. Control characters and the Braille blank aren't visible. Such a skill that's
-  already saved still loads and is listed, but has to be taken out when its job is edited.
+  already saved still loads and is listed, but has to be taken out when its job is edited. In the
+  totals, its name may be empty.
 - Skills are shown in lower case. There are no synonyms, so "golang" isn't "go". The totals show one
   plain name for all of a skill's spellings.
 - Names, employers and titles are shown as they were sent, even if they're invisible, or have a mark
@@ -67,5 +64,6 @@
 - Sizes: 100 jobs in a history, 50 skills in a job, 30 required and 30 preferred skills in an opening,
   and 20 related skills for each. A skill's name has up to 60 characters, and other names and titles
   200. Months are 1 to 1200, percents 1 to 99, and weights 1 to 100.
+- One account's requests aren't limited. That's left to a proxy.
 - One address may sign up 300 applicants an hour. Sign-ups that are refused count too.
 - `/healthz` says that the server is ready even while the database is down.

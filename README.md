@@ -11,7 +11,9 @@ Build it with `stet build`. It needs Postgres 14 or later, and creates its own t
 
 That starts it on a development database. For your own, set `DATABASE_URL` and run `tmp/main` alone.
 It listens on `HOST` and `PORT`, which are 127.0.0.1 and 8080 unless you set them. Behind a proxy, set
-`HOSTS` to its public names, and `STET_BEHIND_PROXY=https`.
+`HOSTS` to its public names, and `STET_BEHIND_PROXY=https`. The server doesn't limit one account's
+requests, and leaves that to the proxy. Without one, an applicant with the largest history can slow
+everyone else.
 
 **To upgrade, stop all of the older copies first,** or they'd go on saving assessments by their own
 rules. Before it answers a request, the new build works out again each assessment that other rules
