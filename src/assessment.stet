@@ -157,11 +157,7 @@ fn common_denominator(preferred: [Preference]) -> Integer {
   claim result.value() == denominator(preferred)
 
   var product = Integer.from_int(1)
-  for at, preference in preferred {
-    invariant product.value() == denominator(preferred[..at])
-
-    product = product.mul_int(preference.need.value.months)
-  }
+  for preference in preferred { product = product.mul_int(preference.need.value.months) }
 
   product
 }
