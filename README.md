@@ -53,8 +53,9 @@ Ann has 18 months of Go, and half credit for the 5 months of Rust that don't ove
   and number of spaces. A non-breaking hyphen or an en dash is a hyphen, a curly apostrophe is a
   straight one, and a full-width form, as in "Ｃ＋＋", is its plain one. Letters of different alphabets
   stay different, even if they look alike, so "C++" with a Cyrillic С earns nothing toward "C++".
-- **Credit.** A month earns 1 toward a skill if any job in it used that skill. Otherwise it earns the
-  highest `percent` among the `related` skills that were used in it. Nothing is rounded.
+- **Credit.** A month earns 1 toward a skill if any job in it used that skill, or one of those in its
+  `also`, such as "golang" for "go". Otherwise it earns the highest `percent` among the `related`
+  skills that were used in it. Nothing is rounded, and findings keep the main name.
 - **Recency.** Months count up to and including the opening's `as_of`, the month in which it was
   posted. With `within_months`, only that many of the latest count.
 - **Verdict.** An applicant is `qualified` with all the `months` of every required skill. Otherwise

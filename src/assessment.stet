@@ -67,7 +67,7 @@ fn window_start(need: Need, as_of: Start) -> Size {
 }
 
 spec fn credit(jobs: [Job], need: Need, as_of: Start) -> Int {
-  earned(jobs, need.skill, need.related, window_start(need, as_of), month_number(as_of) + 1)
+  earned(jobs, need.names(), need.related, window_start(need, as_of), month_number(as_of) + 1)
 }
 
 spec fn reaches(jobs: [Job], need: Need, as_of: Start, percent: Int) -> Bool {
@@ -76,11 +76,11 @@ spec fn reaches(jobs: [Job], need: Need, as_of: Start, percent: Int) -> Bool {
 
 spec fn credit_from_related(jobs: [Job], need: Need, as_of: Start) -> Int {
   (from, until) = (window_start(need, as_of), month_number(as_of) + 1)
-  earned_from_related(jobs, need.skill, need.related, from, until)
+  earned_from_related(jobs, need.names(), need.related, from, until)
 }
 
 spec fn too_old(jobs: [Job], need: Need, as_of: Start) -> Int {
-  earned(jobs, need.skill, need.related, earliest_month, window_start(need, as_of))
+  earned(jobs, need.names(), need.related, earliest_month, window_start(need, as_of))
 }
 
 spec fn shortfall(jobs: [Job], need: Need, as_of: Start) -> Int {
@@ -122,15 +122,15 @@ fn measure(jobs: [Job], need: Need, as_of: Start) -> Finding {
   claim describes(result, jobs, need, as_of)
 
   (from, until) = (window_start(need, as_of), month_number(as_of) + 1)
-  proof related_is_the_rest(jobs, need.skill, need.related, from, until)
-  credited = months_in(jobs, need.skill, need.related, from, until)
+  proof related_is_the_rest(jobs, need.names(), need.related, from, until)
+  credited = months_in(jobs, need.names(), need.related, from, until)
   Finding {
     skill: need.skill,
     months_needed: need.months,
     within_months: need.within_months,
     months_credited: credited,
-    months_from_related: credited - months_in(jobs, need.skill, [], from, until),
-    months_too_old: months_in(jobs, need.skill, need.related, earliest_month, from),
+    months_from_related: credited - months_in(jobs, need.names(), [], from, until),
+    months_too_old: months_in(jobs, need.names(), need.related, earliest_month, from),
     months_short: Months.units(max(100 * need.months - credited.units, 0)),
   }
 }
@@ -249,15 +249,32 @@ pub proof fn preferred_skills_never_decide(jobs: [Job], a: Criteria, b: Criteria
   claim assess(jobs, a, as_of).verdict == assess(jobs, b, as_of).verdict
 }
 
-// Someone who never used a required skill, or one that's related to it, is neither qualified nor a
-// near miss, whatever else they've done.
+// Someone who never used a required skill by any of its names, or one that's related to it, is
+// neither qualified nor a near miss, whatever else they've done.
 pub proof fn a_missing_skill_rules_out(jobs: [Job], wanted: Criteria, need: Need, as_of: Start) {
   require wanted.required.has(need)
   require every job in jobs {
-    not job.uses(need.skill) and every other in need.related { not job.uses(other.skill) }
+    not job.uses(need.skill)
+      and (every other in need.also { not job.uses(other) })
+      and every other in need.related { not job.uses(other.skill) }
   }
 
   claim assess(jobs, wanted, as_of).verdict == :unqualified
+}
+
+// A month under another name is worth no less than one under the main name, and isn't put down to a
+// related skill.
+pub proof fn other_names_count_in_full(jobs: [Job], need: Need, as_of: Start) {
+  spec finding = measure(jobs, need, as_of)
+  claim finding.months_credited.units - finding.months_from_related.units
+    == range_list(window_start(need, as_of), month_number(as_of) + 1).sum(month => {
+      is_used = any job in jobs {
+        job.is_held_in(month)
+          and (job.uses(need.skill) or any other in need.also { job.uses(other) })
+      }
+
+      if is_used { 100 } else { 0 }
+    })
 }
 
 // No work goes missing: whatever the window, all that was done by `as_of` is either credited or
@@ -265,7 +282,7 @@ pub proof fn a_missing_skill_rules_out(jobs: [Job], wanted: Criteria, need: Need
 pub proof fn every_month_is_accounted_for(jobs: [Job], need: Need, as_of: Start) {
   spec finding = measure(jobs, need, as_of)
   claim finding.months_credited.units + finding.months_too_old.units
-    == earned(jobs, need.skill, need.related, 0, month_number(as_of) + 1)
+    == earned(jobs, need.names(), need.related, 0, month_number(as_of) + 1)
 }
 
 // Nobody scores less than someone whose preferred skills are worth no more in all, however that

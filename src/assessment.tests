@@ -59,6 +59,39 @@ test "nothing makes up for a required skill" {
   expect assessment.verdict == :near_miss and assessment.preferred_score == 101
 }
 
+test "another name counts in full, once a month, and under the main name" {
+  go = Need { ..any_time("go", 24), also: [skill_named("golang")], related: [related("rust", 50)] }
+  jobs = [
+    job("2020-01", "2020-12", "go"),
+    job("2020-07", "2021-06", "golang"),
+    job("2021-01", "2021-12", "rust"),
+  ]
+
+  assessment = assessed(jobs, [go])
+  expect assessment.verdict == :near_miss
+  expect assessment.lacks == [
+    Finding {
+      skill: skill_named("go"),
+      months_needed: 24,
+      within_months: none,
+      months_credited: 21,
+      months_from_related: 3,
+      months_too_old: 0,
+      months_short: 3,
+    },
+  ]
+}
+
+test "another name only counts toward the skill that lists it" {
+  required: List<Need> = [
+    Need { ..any_time("sql", 12), also: [skill_named("postgresql")] },
+    any_time("postgresql", 6),
+  ]
+  specific = assessed([job("2020-01", "2020-12", "postgresql")], required)
+  expect specific.verdict == :qualified and specific.required_months == 24
+  expect assessed([job("2020-01", "2020-12", "sql")], required).verdict == :unqualified
+}
+
 test "part of a preferred skill earns part of its weight" {
   expect assessed([job("2026-10", "", "docker")]).preferred_score == 50
   expect assessed([job("2026-11", "", "aws")]).preferred_score == 0.66
@@ -100,6 +133,7 @@ data DrawnNeed {
   slack: Few?,
   next_percent: experience.Percent?,
   other_percent: experience.Percent?,
+  is_other_also: Bool = false,  // The third tool is another name, in place of a related skill.
 }
 
 fn Tool.plus(self, steps: Int) -> Tool { Tool.all[(Int(self) + steps) % 3] }
@@ -118,8 +152,20 @@ fn DrawnNeed.window(self) -> MonthCount? { @months + try @slack }
 fn DrawnNeed.real(self, tool: Tool) -> Need {
   var others = List<experience.Related>()
   if @next_percent is some(percent) { others.push(related(tool.plus(1).name, percent)) }
-  if @other_percent is some(percent) { others.push(related(tool.plus(2).name, percent)) }
-  Need { skill: skill_named(tool.name), months: @months, within_months: @window(), related: others }
+  var also = List<Skill>()
+  if @is_other_also {
+    also.push(skill_named(tool.plus(2).name))
+  } else if @other_percent is some(percent) {
+    others.push(related(tool.plus(2).name, percent))
+  }
+
+  Need {
+    skill: skill_named(tool.name),
+    months: @months,
+    within_months: @window(),
+    also,
+    related: others,
+  }
 }
 
 fn DrawnNeed.modeled(self, tool: Tool, jobs: [DrawnJob]) -> Finding {
@@ -130,6 +176,8 @@ fn DrawnNeed.modeled(self, tool: Tool, jobs: [DrawnJob]) -> Finding {
         100
       } else if used == tool.plus(1) {
         @next_percent else 0
+      } else if @is_other_also {
+        100
       } else {
         @other_percent else 0
       }

@@ -5,6 +5,7 @@ import ./experience { Percent, Related }
 import ./skill { Skill }
 
 pub type MonthCount = Int where 1 <= it <= 1200, "must be 1 to 1200"
+pub type OtherNames = List<Skill> where it.size <= 20, "can't have more than 20 skills"
 pub type RelatedSkills = List<Related> where it.size <= 20, "can't have more than 20 skills"
 
 // So many months of a skill. With `within_months`, only that many of the latest months count.
@@ -12,8 +13,12 @@ pub data Need {
   skill: Skill,
   months: MonthCount,
   within_months: MonthCount? = none,
+  also: OtherNames = [],
   related: RelatedSkills = [],
 } where months <= (within_months else months), "can't need more months than within_months"
+
+// The skills that count in full toward a need.
+pub fn Need.names(self) -> List<Skill> { [@skill] + @also }
 
 pub type Weight = Int where 1 <= it <= 100
 
@@ -34,6 +39,7 @@ pub Criteria is Json { is_saved = true }
 pub type NewCriteria = Criteria
   where are_distinct(it.required.map(need => need.skill)), "can't require a skill twice",
     are_distinct(it.preferred.map(each => each.need.value.skill)), "can't prefer a skill twice",
+    it.needs().all(need => are_distinct(need.names())), "can't give a skill the same name twice",
     it.needs().all(need => are_distinct(need.skills())), "can't relate a skill twice, or to itself"
 
 // This isn't a part of NewCriteria, since a `where` couldn't name the one skill at fault.
@@ -44,12 +50,13 @@ pub fn Criteria.check_visible(self, field: Str) {
 
 fn Need.check_visible(self, field: Str) {
   @skill.check_visible("{field}.skill")
+  for at, other in @also { other.check_visible("{field}.also[{at}]") }
   for at, other in @related { other.skill.check_visible("{field}.related[{at}].skill") }
 }
 
 fn Criteria.needs(self) -> List<Need> { @required + @preferred.map(each => each.need.value) }
 
-fn Need.skills(self) -> List<Skill> { [@skill] + @related.map(other => other.skill) }
+fn Need.skills(self) -> List<Skill> { @names() + @related.map(other => other.skill) }
 
 fn are_distinct(skills: [Skill]) -> Bool {
   Set.of(skills.map(skill => skill.key)).size == skills.size

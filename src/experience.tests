@@ -3,7 +3,7 @@ import ./samples { job, month, related, skill_named }
 // Months of Go from 2020 to 2025.
 fn go_months(jobs: [Job], others: [Related] = []) -> Months {
   (from, until) = (month_number(month("2020-01")), month_number(month("2026-01")))
-  months_in(jobs, skill_named("go"), others, from, until)
+  months_in(jobs, [skill_named("go")], others, from, until)
 }
 
 test "a job counts from its first month to its last" {

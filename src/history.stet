@@ -50,6 +50,12 @@ pub fn Job.uses(self, skill: Skill) -> Bool {
   @skills.any(listed => listed.key == skill.key)
 }
 
+pub fn Job.uses_any(self, names: [Skill]) -> Bool {
+  claim result == any name in names { @uses(name) }
+
+  names.any(name => @uses(name))
+}
+
 pub spec fn Job.is_held_in(self, month: Int) -> Bool {
   month_number(@start) <= month and if @end is some(end) { month <= month_number(end) }
 }

@@ -466,6 +466,18 @@ test "a phone's punctuation earns the same as a keyboard's, but another alphabet
   })
 }
 
+const go_or_golang: Str = `{"required":[{"skill":"go","months":24,"also":["golang"]}]}`
+
+test "another name is matched as any skill is, and leaves the applicant's own totals alone" {
+  with_server(() => {
+    opening = post_opening(add_account("max", "manager"), go_or_golang).int_at("id")
+    ann = applied(opening, "ann", [("2020-01", "2022-12", "ＧｏLang")])
+    expect ann.get("/openings/{opening}").json_at("criteria.required.0.also") == `["golang"]`
+    expect ann.get("/applications").text_at("items.0.verdict") == "qualified"
+    expect ann.get("/experience").json_at("skills") == `[{"skill":"golang","months":36.00}]`
+  })
+}
+
 test "a full-width name is totaled with the plain one, and can't be required beside it" {
   with_server(() => {
     ann = sign_up("ann")
@@ -1119,6 +1131,14 @@ test "a need has the same limits, whether it's required or preferred" {
       expect_range(max, "/openings", of_c.replace("FIELDS", fields), least, most)
     }
 
+    expect_limit(
+      max,
+      "/openings",
+      of_c.replace("FIELDS", `"months":1,"also":$`),
+      ["[]", numbered(`"s#"`, 20)],
+      [numbered(`"s#"`, 21), numbered(`"d"`, 2), `["C"]`],
+    )
+
     (with_related, other) =
       (of_c.replace("FIELDS", `"months":1,"related":$`), `{"skill":"s#","percent":5}`)
     expect_limit(
@@ -1151,6 +1171,7 @@ test "wherever a skill is sent, one with nothing visible gets the same refusal a
     go = `{"skill":"go","months":1}`
     for need in [
       `{"skill":"$","months":1}`,
+      `{"skill":"c","months":1,"also":["d","$"]}`,
       `{"skill":"c","months":1,"related":[{"skill":"d","percent":5},{"skill":"$","percent":5}]}`,
     ] {
       for lists in ["\"required\":[{go},{need}]", "\"required\":[{go}],\"preferred\":[{need}]"] {

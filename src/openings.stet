@@ -19,9 +19,9 @@ pub fn add_routes(edit router: http.Router<Text>) {
   router.read("GET /openings/:id", show_opening)
   router.change("POST /openings/:id/close", close_opening)
 
-  // The largest criteria take about 1 MB, if every character is escaped.
+  // The largest criteria take about 2 MB, if every character is escaped.
   router.with(
-    http.Options { max_body: 2 << 20 },
+    http.Options { max_body: 4 << 20 },
     group => group.change("POST /openings", post_opening),
   )
 }

@@ -219,7 +219,8 @@ def largest_inputs(manager, letter):
 
     def need(n):
         related = [{"skill": skill(6000 + 20 * n + i), "percent": 80 + i} for i in range(20)]
-        return {"skill": skill(n), "months": 1200, "within_months": 1200, "related": related}
+        also = [skill(8000 + 20 * n + i) for i in range(20)]
+        return {"skill": skill(n), "months": 1200, "within_months": 1200, "also": also, "related": related}
 
     label = "\U00020000" * 200
     criteria = {"required": [need(n) for n in range(30)], "preferred": [need(n) for n in range(30, 60)]}
