@@ -154,6 +154,25 @@ pub fn own_openings(manager: Manager) -> sql.Writable<Openings> {
   Openings.writable(manager.user.owner())
 }
 
+// ## Revisions
+
+pub type Revisions {}
+
+Revisions is tables.OfParent {
+  Parent = Openings
+  name = "opening_revision"
+  parent_column = "opening_id"
+}
+
+pub fn own_revisions(manager: Manager, opening_id: Int) -> sql.Writable<Revisions> {
+  Revisions.under(Openings.as_parents(manager.user.owner())).writable().under_parent(opening_id)
+}
+
+// A reason may name an applicant, so the record is only for those who may read the applications.
+pub fn revisions_for(reviewer: Reviewer) -> sql.Rows<Revisions> {
+  Revisions.whole(Openings.whole()).shared().read_only().where("opening_id = {reviewer.opening_id}")
+}
+
 // ## Applications
 
 pub type Applications {}
@@ -161,7 +180,7 @@ pub type Applications {}
 Applications is tables.OfMember {
   name = "application"
   member_column = "applicant_id"
-  may_cross = ["opening_id"]
+  may_cross = ["opening_id", "opening_id, revision"]
 }
 
 pub fn own_applications(applicant: Applicant) -> sql.Rows<Applications> {

@@ -27,6 +27,7 @@ pub data Application is Json, Row {
   opening_id: Int,
   applicant_id: Int,
   submitted_at: Moment,
+  revision: Int,
   assessment: AsText<Assessment>,
   history: AsText<WorkHistory>,
 }
@@ -54,7 +55,7 @@ fn apply(applicant: Applicant, edit tx: Tx, id: Int) -> Noted<db.NoNote, Int> {
 
   history = current_history(applicant, edit tx)
   assessed = assess(history.jobs, opening.criteria.value, opening.as_of)
-  save(applicant, edit tx, id, history, assessed)
+  save(applicant, edit tx, id, opening.revision, history, assessed)
   Noted { note: (), reply: id }
 }
 
@@ -74,14 +75,17 @@ fn save(
   applicant: Applicant,
   edit tx: Tx,
   opening_id: Int,
+  revision: Int,
   history: WorkHistory,
   assessed: Assessment,
 ) {
   tx.execute("""
-    insert into {access.own_applications_to_change(applicant)} (opening_id, history, assessment)
-    values ({opening_id}, {AsText(history)}, {assessed.stamped()})
+    insert into {access.own_applications_to_change(applicant)}
+      (opening_id, revision, history, assessment)
+    values ({opening_id}, {revision}, {AsText(history)}, {assessed.stamped()})
     on conflict (applicant_id, opening_id) do update
-    set history = excluded.history, assessment = excluded.assessment, submitted_at = now()
+    set revision = excluded.revision, history = excluded.history, assessment = excluded.assessment,
+      submitted_at = now()
     """)
 }
 

@@ -98,5 +98,31 @@ pub Migrations is db.Schema {
           check (id <> 1 or token_hash is null)
         """,
     ),
+    // An earlier build would overlook `also`, and save assessments that the criteria don't give.
+    db.step(
+      "create_opening_revision",
+      """
+        alter table opening add column revision bigint not null default 1, add unique (id, revision);
+        create table opening_revision (
+          opening_id bigint not null references opening,
+          revision bigint not null,
+          criteria jsonb not null,
+          reason text check ((reason is null) = (revision = 1)),
+          revised_at timestamptz check ((revised_at is null) = (revision = 1)),
+          primary key (opening_id, revision));
+        insert into opening_revision (opening_id, revision, criteria) select id, 1, criteria from opening
+        """,
+    ).block_rollback(),
+    db_rules.on_update("revision_is_never_changed", "opening_revision", "false"),
+    db_rules.on_delete("revision_is_never_deleted", "opening_revision", "false"),
+    // No transaction can commit and leave an application at another revision than its opening's.
+    db.step(
+      "add_application_revision",
+      """
+        alter table application add column revision bigint not null default 1,
+          add constraint application_is_at_the_present_revision foreign key (opening_id, revision)
+            references opening (id, revision) deferrable initially deferred
+        """,
+    ),
   ]
 }

@@ -17,19 +17,21 @@ import ./jobs
 import ./openings
 import ./reassessment
 import ./review
+import ./revisions
 
 // Every application that's sent has the assessment that its history earns, under the criteria and
-// `as_of` of its own opening. That opening was open, and the history was the applicant's own, in
-// the same transaction.
-claim before applications.save(_, _, opening_id, history, assessed) inside db.change {
+// `as_of` of its own opening, and is marked with their revision. That opening was open, and the
+// history was the applicant's own, in the same transaction.
+claim before applications.save(_, _, opening_id, revision, history, assessed) inside db.change {
   any applications.find_opening(_, id) returned opening {
     id == opening_id
       and opening.is_open
+      and revision == opening.revision
       and assessed == assess(history.jobs, opening.criteria.value, opening.as_of)
   }
 }
 
-claim before applications.save(applicant, _, _, history, _) inside db.change {
+claim before applications.save(applicant, _, _, _, history, _) inside db.change {
   any applications.current_history(owner, _) returned found {
     identical(owner, applicant) and found == history
   }
@@ -68,6 +70,7 @@ fn add_routes(edit router: http.Router<Text>) {
     openings.add_routes(edit group)
     applications.add_routes(edit group)
     review.add_routes(edit group)
+    revisions.add_routes(edit group)
   })
 }
 

@@ -691,7 +691,7 @@ test "only recruiters and an opening's own manager read its applications" {
     (ann, rita) = (applied(opening, "ann", []), add_account("rita", "recruiter"))
     detail = "applications/{id_of(ann)}"
 
-    for route in ["qualified", "near-misses", "unqualified", detail] {
+    for route in ["qualified", "near-misses", "unqualified", "revisions", detail] {
       path = "/openings/{opening}/{route}"
       statuses =
         [rita, max, mia, ann, admin(), anonymous()].map(client => client.get(path).status())
@@ -1027,6 +1027,72 @@ test "copies that upgrade together undo no withdrawal, and no application that's
   })
 }
 
+// ## Revisions
+
+test "a new opening is at revision 1, with its criteria as the whole of its record" {
+  with_server(() => {
+    max = add_account("max", "manager")
+    _ = post_opening(max, go_or_golang)
+    posted = post_opening(max)
+    id = posted.int_at("id")
+    expect posted.int_at("revision") == 1 and column(max, "/openings", "revision") == "1 1"
+    expect apply_to(sign_up("ann"), id).int_at("revision") == 1
+    expect max.get("/openings/{id}/revisions").body
+      == `{"items":[{"revision":1,"criteria":` + posted.json_at("criteria") + "}]}"
+  })
+}
+
+// It names one skill twice, so Ann's 36 months count twice.
+const last_builds_rows: [Sql] = [
+  old_accounts,
+  """
+    insert into opening (manager_id, title, as_of, criteria)
+    values (2, 'Engineer', '2026-12',
+      '\{"required": [\{"skill": "c++", "months": 24}, \{"skill": "ｃ＋＋", "months": 24}]}')
+    """,
+  """
+    insert into application (applicant_id, opening_id, history, assessment)
+    values (3, 1, '\{"jobs": [\{"employer": "Acme", "title": "Engineer", "start": "2020-01",
+      "end": "2022-12", "skills": ["c++"]}]}',
+      '\{"rules_version": 1, "verdict": "qualified", "lacks": [], "required": [], "preferred": [],
+      "preferred_score": 0.00, "required_months": 72.00, "months_short": 0.00}')
+    """,
+]
+
+test "an opening that the last build saved is at revision 1, with its assessments as they were" {
+  test_db.run(
+    main,
+    database.Migrations.steps[..10],
+    autostart: false,
+    inserts: last_builds_rows,
+    () => {
+      saved = test_db.rows("select submitted_at, history, assessment from application")
+      start_and_wait()
+      expect saved == test_db.rows("select submitted_at, history, assessment from application")
+      expect old_client("ann").get("/openings/1/application").int_at("revision") == 1
+
+      max = old_client("max")
+      opening = max.get("/openings/1")
+      expect opening.int_at("revision") == 1
+      expect max.get("/openings/1/revisions").body
+        == `{"items":[{"revision":1,"criteria":` + opening.json_at("criteria") + "}]}"
+    },
+  )
+}
+
+test "the database refuses to change the record, or to part an application from its revision" {
+  with_server(() => {
+    _ = applied(new_opening(), "ann", [])
+    with db.Pool = db.new_pool(), db.Db = test_db.of_scene() {
+      expect db.execute("update opening_revision set criteria = criteria - 'preferred'") fails _
+      expect db.execute("delete from opening_revision") fails _
+      expect db.execute("update application set revision = 1") succeeds
+      expect db.execute("update application set revision = 2") fails _
+      expect db.execute("update opening set revision = 2") fails _
+    }
+  })
+}
+
 // ## Limits
 // Each is tried at its edge, and one past it.
 
@@ -1200,6 +1266,7 @@ test "a page has up to 100 items" {
       (max, "/openings/{opening}/qualified"),
       (max, "/openings/{opening}/near-misses"),
       (max, "/openings/{opening}/unqualified"),
+      (max, "/openings/{opening}/revisions"),
     ] {
       expect [1, 100, 0, 101].map(limit => client.get("{path}?limit={limit}").status())
         == [200, 200, 400, 400]
@@ -1341,6 +1408,7 @@ fn set_up_applicant(name: Str) -> Customer {
       "/openings/:id/near-misses",
       "/openings/:id/unqualified",
       "/openings/:id/applications/*",
+      "/openings/:id/revisions",
     ],
   }
 }

@@ -33,12 +33,21 @@ pub data Opening is Json, Row {
   title: Text,
   is_open: Bool,
   as_of: Start,
+  revision: Int,
   criteria: AsText<Criteria>,
 }
 
 Opening is row_ids.Searchable { skip criteria }
 
-data Summary is Json, Row { id: Int, manager_id: Int, title: Text, is_open: Bool, as_of: Start }
+data Summary is Json, Row {
+  id: Int,
+  manager_id: Int,
+  title: Text,
+  is_open: Bool,
+  as_of: Start,
+  revision: Int,
+}
+
 data Filter is http.Query { is_open: Bool? = none }
 
 fn list_openings(_: SignedIn<Text>, filter: Filter, paging: owned.Wanted<100>) -> Page<Summary> {
@@ -55,10 +64,15 @@ data NewOpening is Json { title: Label, criteria: NewCriteria }
 
 fn post_opening(manager: Manager, edit tx: Tx, new: NewOpening) -> Created<Opening> {
   new.criteria.check_visible("criteria")
-  Created(row.required(tx.execute_one<Opening>("""
+  opening = row.required(tx.execute_one<Opening>("""
     insert into {access.own_openings(manager)} (title, as_of, criteria)
     values ({new.title}, {history.this_month()}, {AsText(new.criteria)}) returning *
-    """)))
+    """))
+  tx.execute("""
+    insert into {access.own_revisions(manager, opening.id.value)} (revision, criteria)
+    values ({opening.revision}, {opening.criteria})
+    """)
+  Created(opening)
 }
 
 // Another manager's opening gets 404.
