@@ -70,7 +70,7 @@ pub Manager is verbs.Caller<Text> {
 }
 
 // Someone who may read the applications to the opening in the path: any recruiter, or its manager.
-pub check Reviewer { opening_id: Int }
+pub check Reviewer { pub readonly opening_id: Int }
 
 pub data InOpening { id: Int }
 

@@ -54,6 +54,11 @@ fn Need.check_visible(self, field: Str) {
   for at, other in @related { other.skill.check_visible("{field}.related[{at}].skill") }
 }
 
+// The key of every skill that's named anywhere.
+pub fn Criteria.keys(self) -> Set<Text> {
+  Set.of(@needs().flat_map(need => need.skills()).map(skill => skill.key))
+}
+
 fn Criteria.needs(self) -> List<Need> { @required + @preferred.map(each => each.need.value) }
 
 fn Need.skills(self) -> List<Skill> { @names() + @related.map(other => other.skill) }

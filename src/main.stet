@@ -18,6 +18,7 @@ import ./openings
 import ./reassessment
 import ./review
 import ./revisions
+import ./unmatched
 
 // Every application that's sent has the assessment that its history earns, under the criteria and
 // `as_of` of its own opening, and is marked with their revision. That opening was open, and the
@@ -70,7 +71,13 @@ fn add_routes(edit router: http.Router<Text>) {
     openings.add_routes(edit group)
     applications.add_routes(edit group)
     review.add_routes(edit group)
+  })
+
+  // These load many histories or criteria, which takes as long as there are of them. With a time
+  // limit of their own, `cpu` is only for each stretch between two statements.
+  router.with(http.Options { cpu: 5s, time_limit: 30m }, group => {
     revisions.add_routes(edit group)
+    unmatched.add_routes(edit group)
   })
 }
 

@@ -691,7 +691,14 @@ test "only recruiters and an opening's own manager read its applications" {
     (ann, rita) = (applied(opening, "ann", []), add_account("rita", "recruiter"))
     detail = "applications/{id_of(ann)}"
 
-    for route in ["qualified", "near-misses", "unqualified", "revisions", detail] {
+    for route in [
+      "qualified",
+      "near-misses",
+      "unqualified",
+      "unmatched-skills",
+      "revisions",
+      detail,
+    ] {
       path = "/openings/{opening}/{route}"
       statuses =
         [rita, max, mia, ann, admin(), anonymous()].map(client => client.get(path).status())
@@ -1027,6 +1034,78 @@ test "copies that upgrade together undo no withdrawal, and no application that's
   })
 }
 
+// ## What's being missed
+
+// Max's opening requires 24 months of Go. Ann, Bo and Cy have applied, and Di has withdrawn.
+// Returns Max and Ann.
+fn set_up_go_opening() -> (TestClient, TestClient) {
+  max = add_account("max", "manager")
+  expect post_opening(max, two_years_required("go")).int_at("id") == 1
+  ann = applied(1, "ann", [("2020-01", "2021-12", "GoLang"), ("2022-01", "2022-12", "golang")])
+  _ = applied(1, "bo", [("2020-01", "2021-06", "go"), ("2021-01", "2021-12", "golang")])
+  _ = applied(1, "cy", [("2020-01", "2022-06", "go docker")])
+  di = applied(1, "di", [("2020-01", "2022-12", "golang cobol")])
+  expect di.delete("/openings/1/application").status() == 204
+  (max, ann)
+}
+
+fn unmatched_in(reviewer: TestClient, opening: Int) -> List<Text> {
+  rows_of(reviewer, "/openings/{opening}/unmatched-skills", ["skill", "applicants"])
+}
+
+test "unmatched skills are counted once for each of the opening's saved histories" {
+  with_server(() => {
+    (max, ann) = set_up_go_opening()
+    _ = add_job(ann, "2020-01", "", "perl")
+    other = post_opening(max).int_at("id")
+    expect max.get("/openings/{other}/unmatched-skills").body == `{"items":[]}`
+
+    expect apply_to(ann, other).status() == 200
+    expect max.get("/openings/1/unmatched-skills").body
+      == `{"items":[{"skill":"golang","applicants":2},{"skill":"docker","applicants":1}]}`
+  })
+}
+
+test "a skill that the criteria name anywhere isn't unmatched, however it's spelled" {
+  with_server(() => {
+    max = add_account("max", "manager")
+    need = `{"skill":"#1","months":1,"also":["#２"],"related":[{"skill":"#3","percent":5}]}`
+    criteria = "\{\"required\":[{need.replace("#", "r")}],\"preferred\":[{need.replace("#", "p")}]}"
+    opening = post_opening(max, criteria).int_at("id")
+    _ = applied(opening, "ann", [("2020-01", "", "Ｒ1 r2 r3 r4 p1 p2 p\u{200b}3")])
+    expect unmatched_in(max, opening) == ["r4 1"]
+  })
+}
+
+test "unmatched skills have their plain names, and are paged by count and then by name" {
+  with_server(() => {
+    (opening, rita) = (new_opening(), add_account("rita", "recruiter"))
+    _ = applied(opening, "ann", [("2020-01", "", "zig Ｃ＋＋ é null ab"), ("2021-01", "", "c++")])
+    _ = applied(opening, "bo", [("2020-01", "", "z\u{200b}ig ｃ＋＋ a,c f")])
+    _ = applied(opening, "cy", [("2020-01", "", "zig")])
+    expect unmatched_in(rita, opening)
+      == ["zig 3", "c++ 2", "a,c 1", "ab 1", "f 1", "null 1", "é 1"]
+    expect rita.get("/openings/{opening}/unmatched-skills?after=zig").status() == 400
+  })
+}
+
+test "a saved skill that can't be seen isn't listed as unmatched" {
+  old_rows: [Sql] = [
+    old_accounts,
+    """
+      insert into job (applicant_id, employer, title, start_month, skills)
+      values (3, 'Acme', 'Engineer', '2020-01', array['c', '\u{200b}', '\u{2800}'])
+      """,
+  ]
+
+  test_db.run(main, database.Migrations.steps[..10], inserts: old_rows, () => {
+    max = old_client("max")
+    opening = post_opening(max).int_at("id")
+    expect apply_to(old_client("ann"), opening).int_at("history.jobs.0.skills.size") == 3
+    expect unmatched_in(max, opening) == ["c 1"]
+  })
+}
+
 // ## Revisions
 
 test "a new opening is at revision 1, with its criteria as the whole of its record" {
@@ -1266,6 +1345,7 @@ test "a page has up to 100 items" {
       (max, "/openings/{opening}/qualified"),
       (max, "/openings/{opening}/near-misses"),
       (max, "/openings/{opening}/unqualified"),
+      (max, "/openings/{opening}/unmatched-skills"),
       (max, "/openings/{opening}/revisions"),
     ] {
       expect [1, 100, 0, 101].map(limit => client.get("{path}?limit={limit}").status())
@@ -1408,6 +1488,7 @@ fn set_up_applicant(name: Str) -> Customer {
       "/openings/:id/near-misses",
       "/openings/:id/unqualified",
       "/openings/:id/applications/*",
+      "/openings/:id/unmatched-skills",
       "/openings/:id/revisions",
     ],
   }

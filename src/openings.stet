@@ -56,7 +56,9 @@ fn list_openings(_: SignedIn<Text>, filter: Filter, paging: owned.Wanted<100>) -
   db.page<Summary>(rows, "id desc", paging.page())
 }
 
-fn show_opening(_: SignedIn<Text>, id: Int) -> Opening {
+fn show_opening(_: SignedIn<Text>, id: Int) -> Opening { find(id) }
+
+pub fn find(id: Int) -> Opening {
   error.found(db.one<Opening>("select * from {access.openings()} where id = {id}"))
 }
 

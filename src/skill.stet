@@ -20,6 +20,8 @@ pub Skill is Shown, FromText {
 // The same skill, under the one name that all of its spellings share.
 pub fn Skill.plain(self) -> Skill { Skill { name: @key, key: @key } }
 
+pub fn Skill.is_visible(self) -> Bool { @key.chars.any(c => is_visible(c)) }
+
 // Refuses a newly sent skill that has nothing visible in it, in the same words as an empty one.
 // `read` can't, since an earlier build saved such skills, and they still have to load.
 pub fn Skill.check_visible(self, field: Str) {
