@@ -1106,6 +1106,83 @@ test "a saved skill that can't be seen isn't listed as unmatched" {
   })
 }
 
+// ## Trials
+
+fn try_out(reviewer: TestClient, opening: Int, criteria: Str) -> Reply {
+  reviewer.post("/openings/{opening}/trial", `{"criteria":` + criteria + "}")
+}
+
+// All that a revision writes.
+fn revised_rows() -> List<List<List<Text?>>> {
+  [
+    test_db.rows("select * from opening order by id"),
+    test_db.rows("select * from opening_revision order by opening_id, revision"),
+    test_db.rows("select * from application order by applicant_id, opening_id"),
+  ]
+}
+
+// What `go_or_golang` does to the opening from `set_up_go_opening`.
+fn golang_outcome(revision: Int) -> Text {
+  "\{\"revision\":{revision},"
+    + `"before":{"qualified":1,"near_miss":1,"unqualified":1},`
+    + `"after":{"qualified":3,"near_miss":0,"unqualified":0},"moves":[`
+    + `{"applicant_id":3,"name":"ann","from":"unqualified","to":"qualified"},`
+    + `{"applicant_id":4,"name":"bo","from":"near_miss","to":"qualified"}]}`
+}
+
+test "a trial shows who would move, lowest id first, and saves nothing" {
+  with_server(() => {
+    (max, ann) = set_up_go_opening()
+    expect apply_to(ann, 1).status() == 200  // Her row is now the last.
+    expect apply_to(ann, post_opening(max).int_at("id")).status() == 200
+
+    saved = revised_rows()
+    tried = try_out(add_account("rita", "recruiter"), 1, go_or_golang)
+    expect tried.status() == 200 and tried.body == golang_outcome(1)
+    expect saved == revised_rows()
+  })
+}
+
+test "a trial of an opening that nobody has applied to is empty" {
+  with_server(() => {
+    max = add_account("max", "manager")
+    nobody = `{"qualified":0,"near_miss":0,"unqualified":0}`
+    expect try_out(max, post_opening(max).int_at("id"), go_or_golang).body
+      == "\{\"revision\":1,\"before\":{nobody},\"after\":{nobody},\"moves\":[]}"
+  })
+}
+
+test "only those who read an opening's lists try criteria on it" {
+  with_server(() => {
+    (max, ann) = set_up_go_opening()
+    (rita, mia) = (add_account("rita", "recruiter"), add_account("mia", "manager"))
+    clients = [rita, max, mia, ann, admin(), anonymous()]
+    expect clients.map(client => try_out(client, 1, go_or_golang).status())
+      == [200, 200, 404, 403, 403, 401]
+    expect try_out(rita, 99, go_or_golang).status() == 404
+  })
+}
+
+test "tried criteria get the same refusals as a new opening's" {
+  with_server(() => {
+    max = add_account("max", "manager")
+    opening = post_opening(max).int_at("id")
+    for fields in [
+      `"also":["GO"]`,
+      `"also":` + numbered(`"s#"`, 21),
+      "\"also\":[\"\u{200b}\"]",
+      `"also":["golang"],"related":[{"skill":"golang","percent":50}]`,
+      `"within_months":23`,
+      `"also":[]},{"skill":"Ｇｏ","months":1`,
+    ] {
+      criteria = `{"required":[{"skill":"go","months":24,` + fields + "}]}"
+      refused = post_opening(max, criteria)
+      expect refused.status() == 400
+      expect try_out(max, opening, criteria).body == refused.body
+    }
+  })
+}
+
 // ## Revisions
 
 test "a new opening is at revision 1, with its criteria as the whole of its record" {
@@ -1466,6 +1543,7 @@ fn set_up_applicant(name: Str) -> Customer {
   for _ in 0..2 {
     opening = post_opening(manager).int_at("id")
     _ = apply_to(applicant, opening)
+    _ = try_out(manager, opening, backend_criteria)
     _ = manager.get("/openings/{opening}/applications/{id_of(applicant)}")
   }
 
@@ -1489,6 +1567,7 @@ fn set_up_applicant(name: Str) -> Customer {
       "/openings/:id/unqualified",
       "/openings/:id/applications/*",
       "/openings/:id/unmatched-skills",
+      "/openings/:id/trial",
       "/openings/:id/revisions",
     ],
   }
@@ -1527,7 +1606,7 @@ fn carry_on(applicant: TestClient, opening: Int) {
 }
 
 test "no other applicant can tell whether Ann has a history, or has applied" {
-  set_time_limit(5m)
+  set_time_limit(15m)
   two_worlds.run(with_server, worlds => {
     opening = new_opening()
     (ann, others) = (sign_up("ann"), others_at(opening))
@@ -1552,7 +1631,7 @@ test "no other applicant can tell whether Ann has a history, or has applied" {
 
 // In one world Ann outranks Bo, and in the other she's on another list.
 test "no other applicant can tell what Ann's history and assessment are" {
-  set_time_limit(5m)
+  set_time_limit(15m)
   weak_start = each("2025-07", "2027-03")  // a near miss, or unqualified
   two_worlds.run(with_server, worlds => {
     opening = new_opening()

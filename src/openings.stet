@@ -18,13 +18,11 @@ pub fn add_routes(edit router: http.Router<Text>) {
   router.read("GET /openings", list_openings)
   router.read("GET /openings/:id", show_opening)
   router.change("POST /openings/:id/close", close_opening)
-
-  // The largest criteria take about 2 MB, if every character is escaped.
-  router.with(
-    http.Options { max_body: 4 << 20 },
-    group => group.change("POST /openings", post_opening),
-  )
+  router.with(http.Options { max_body }, group => group.change("POST /openings", post_opening))
 }
+
+// For a request that has criteria. The largest take about 2 MB, if every character is escaped.
+pub const max_body = 4 << 20
 
 // Experience is counted up to and including `as_of`, the month in which the opening was posted.
 pub data Opening is Json, Row {
