@@ -91,6 +91,19 @@ pub Reviewer is verbs.Caller<Text> {
   }
 }
 
+// The manager of the opening in the path, who alone may revise it.
+pub check Reviser { pub readonly manager: Manager, pub readonly reviewer: Reviewer }
+
+pub Reviser is verbs.Caller<Text> {
+  checks = ["the opening's manager"]
+
+  fn admit(take by: SignedIn<Text>, given: InOpening, edit tx: Tx) -> Reviser {
+    refuse_unless(by, [:manager])
+    reviewer = Reviewer.admit(copy by, given, edit tx)
+    Reviser { manager: Manager { user: by }, reviewer }
+  }
+}
+
 // ## Accounts
 
 pub type Accounts {}
@@ -139,7 +152,7 @@ pub type Openings {}
 Openings is tables.OfMember {
   name = "opening"
   member_column = "manager_id"
-  fixed = ["as_of", "criteria"]  // Saved assessments were worked out from these.
+  fixed = ["as_of"]  // Every revision counts experience up to this month.
 }
 
 pub Openings is row_ids.Table {
@@ -187,8 +200,8 @@ pub fn own_applications(applicant: Applicant) -> sql.Rows<Applications> {
   Applications.readable(applicant.user.owner())
 }
 
-// This and `outdated_applications` have to stay the only ways to write the table, since main.stet's
-// rules say who may call them.
+// This and the next two have to stay the only ways to write the table, since main.stet's rules say
+// who may call them.
 pub fn own_applications_to_change(applicant: Applicant) -> sql.Writable<Applications> {
   tables.any_owner_references<Applications>()  // They may apply to any manager's opening.
   Applications.writable(applicant.user.owner())
@@ -199,6 +212,10 @@ pub fn outdated_applications() -> sql.Writable<Applications, sql.Everyone> {
   Applications.whole()
     .shared()
     .where("(assessment ->> 'rules_version')::bigint is distinct from {rules_version}")
+}
+
+pub fn applications_to_revise(reviser: Reviser) -> sql.Writable<Applications, sql.Everyone> {
+  Applications.whole().shared().where("opening_id = {reviser.reviewer.opening_id}")
 }
 
 pub fn applications_for(reviewer: Reviewer) -> sql.Rows<Applications> {

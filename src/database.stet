@@ -124,5 +124,18 @@ pub Migrations is db.Schema {
             references opening (id, revision) deferrable initially deferred
         """,
     ),
+    // Criteria may now change, but only to those that the record has for the next revision.
+    db_rules.on_update(
+      "opening_changes_only_by_revision",
+      "opening",
+      """
+        new.as_of = old.as_of and (
+          (new.revision = old.revision and new.criteria = old.criteria)
+          or (new.revision = old.revision + 1 and exists (
+            select 1 from opening_revision recorded where recorded.opening_id = new.id
+              and recorded.revision = new.revision and recorded.criteria = new.criteria)))
+        """,
+    ),
+    db_rules.drop("opening_keeps_its_terms"),
   ]
 }

@@ -40,7 +40,7 @@ claim before applications.save(applicant, _, _, _, history, _) inside db.change 
 
 claim never uses access.own_applications_to_change except [applications.save, applications.withdraw]
 
-// The only other write replaces an assessment, whether or not its opening is open. The new one is
+// An upgrade replaces an assessment, whether or not its opening is open. The new one is
 // what the history that's saved with it earns, under the criteria and `as_of` of its own opening.
 claim before reassessment.save(sent, assessed) {
   any reassessment.find_outdated(opening_id, _) returned found {
@@ -59,6 +59,35 @@ claim never uses access.outdated_applications except [
 
 // No request is answered until that's done.
 claim before http.serve { reassessment.bring_up_to_date returned _ }
+
+// The only other write is a revision's. It gives an application what its saved history earns under
+// the criteria that were recorded for that revision, and the `as_of` of the opening that's locked.
+claim before revisions.save(_, _, revision, sent, assessed) inside revisions.revise {
+  revisions.find_submission returned sent and any revisions.lock_opening returned opening {
+    any revisions.add_to_record(_, _, recorded, correction) returned _ {
+      recorded == revision
+        and assessed == assess(sent.history.value.jobs, correction.criteria, opening.as_of)
+    }
+  }
+}
+
+// Those are the criteria that the opening is given, and only in place of the revision that the
+// manager named.
+claim before revisions.replace_criteria(_, _, revision, wanted) inside revisions.revise {
+  any revisions.lock_opening returned opening {
+    any revisions.add_to_record(_, _, recorded, correction) returned _ {
+      recorded == revision
+        and wanted == correction.criteria
+        and opening.revision == correction.revision
+        and revision == opening.revision + 1
+    }
+  }
+}
+
+claim never uses access.applications_to_revise except [
+  revisions.lock_applications_before,
+  revisions.save,
+]
 
 fn add_routes(edit router: http.Router<Text>) {
   accounts.add_routes(edit router)
@@ -97,7 +126,7 @@ fn main() {
   http_config.validate(host)
 
   // Transactions behave as if they ran one at a time, across all copies of the server. So what a
-  // handler has checked is still true when it commits.
+  // handler has checked is still true when it commits. Only a revision relies on locks instead.
   var opened = db.open_from_settings(db.all_serializable())
   opened.migrate<database.Migrations>()
   with Db = opened { reassessment.bring_up_to_date() }

@@ -332,7 +332,7 @@ test "closing an opening leaves the manager's others open" {
   })
 }
 
-test "the database refuses to change an opening's terms, or to reopen it" {
+test "the database refuses to change an opening's terms without a revision, or to reopen it" {
   with_server(() => {
     max = add_account("max", "manager")
     path = "/openings/{post_opening(max).int_at("id")}"
@@ -1163,7 +1163,7 @@ test "only those who read an opening's lists try criteria on it" {
   })
 }
 
-test "tried criteria get the same refusals as a new opening's" {
+test "tried and revised criteria get the same refusals as a new opening's" {
   with_server(() => {
     max = add_account("max", "manager")
     opening = post_opening(max).int_at("id")
@@ -1179,6 +1179,7 @@ test "tried criteria get the same refusals as a new opening's" {
       refused = post_opening(max, criteria)
       expect refused.status() == 400
       expect try_out(max, opening, criteria).body == refused.body
+      expect revise(max, opening, 1, criteria).body == refused.body
     }
   })
 }
@@ -1246,6 +1247,127 @@ test "the database refuses to change the record, or to part an application from 
       expect db.execute("update application set revision = 2") fails _
       expect db.execute("update opening set revision = 2") fails _
     }
+  })
+}
+
+test "the database only lets criteria change to those recorded for the next revision" {
+  with_server(() => {
+    _ = new_opening()
+    with db.Pool = db.new_pool(), db.Db = test_db.of_scene() {
+      expect db.execute("update opening set revision = 2") fails _
+      _ = db.execute("""
+        insert into opening_revision select id, number, criteria - 'preferred', 'why', now()
+        from opening, generate_series(2, 3) as number
+        """)
+
+      expect db.execute("update opening set revision = 2") fails _
+      expect db.execute(
+        "update opening set revision = 3, criteria = criteria - 'preferred'"
+      ) fails _
+      expect db.execute(
+        "update opening set revision = 2, criteria = criteria - 'preferred', as_of = '2027-04'"
+      ) fails _
+      expect db.execute(
+        "update opening set revision = 2, criteria = criteria - 'preferred'"
+      ) succeeds
+    }
+  })
+}
+
+fn revise(
+  manager: TestClient,
+  opening: Int,
+  revision: Int,
+  criteria: Str,
+  reason: Str = "Ann wrote golang",
+) -> Reply {
+  manager.post(
+    "/openings/{opening}/revisions",
+    "\{\"revision\":{revision},\"reason\":{json.quote(reason)},\"criteria\":{criteria}}",
+  )
+}
+
+test "a revision assesses a closed opening's saved histories again, and goes on its record" {
+  with_server(() => {
+    (max, ann) = set_up_go_opening()
+    (posted, sent) = (max.get("/openings/1"), submissions())
+    replace_jobs(ann, Career { go: 0, docker: 0 })
+    expect max.post("/openings/1/close", "").status() == 204
+
+    revised = revise(max, 1, 1, go_or_golang)
+    expect revised.status() == 200 and revised.body == golang_outcome(2)
+    expect ranking(max, 1) == ["1 ann 0.00 36.00", "2 cy 0.00 30.00", "3 bo 0.00 24.00"]
+    expect unmatched_in(max, 1) == ["docker 1"]
+
+    (own, second) = (ann.get("/openings/1/application"), ann.get("/openings/1"))
+    expect own.int_at("revision") == 2 and own.text_at("assessment.verdict") == "qualified"
+    expect second.int_at("revision") == 2
+      and second.text_at("criteria.required.0.also.0") == "golang"
+    expect apply_to(ann, 1).status() == 409
+
+    saved = revised_rows()
+    expect [1, 3, 0].map(stale => revise(max, 1, stale, go_or_golang).status()) == [409, 409, 409]
+    expect saved == revised_rows()
+
+    move_clock(day * 31)
+    stricter = revise(max, 1, 2, go_or_golang.replace("24", "36"), "It's a senior post")
+    expect stricter.json_at("moves")
+      == `[{"applicant_id":4,"name":"bo","from":"qualified","to":"unqualified"},`
+        + `{"applicant_id":5,"name":"cy","from":"qualified","to":"near_miss"}]`
+    expect rows_of(max, "/openings/1/unqualified", ["name", "months_short"]) == ["bo 12.00"]
+    expect rows_of(max, "/openings/1/near-misses", ["name", "months_short"]) == ["cy 6.00"]
+    expect sent == submissions()
+
+    (record, third) = (max.get("/openings/1/revisions"), max.get("/openings/1"))
+    expect third.text_at("as_of") == "2027-03"
+    expect column(max, "/openings/1/revisions", "revision") == "1 2 3"
+    for at, opening in [posted, second, third] {
+      expect record.json_at("items.{at}.criteria") == opening.json_at("criteria")
+    }
+
+    expect record.text_at("items.1.reason") == "Ann wrote golang"
+    expect record.text_at("items.1.revised_at").starts_with("2027-03-01T")
+    expect record.text_at("items.2.reason") == "It's a senior post"
+    expect record.text_at("items.2.revised_at").starts_with("2027-04-01T")
+
+    last = (revised_rows(), row_versions())
+    start_and_wait()
+    expect last == (revised_rows(), row_versions())
+    expect max.get("/openings/1/revisions").body == record.body
+  })
+}
+
+test "only its own manager revises an opening, and gives a reason of 1 to 200 characters" {
+  with_server(() => {
+    (max, ann) = set_up_go_opening()
+    (rita, mia) = (add_account("rita", "recruiter"), add_account("mia", "manager"))
+    saved = revised_rows()
+    for revision in [1, 2] {
+      clients = [rita, mia, ann, admin(), anonymous()]
+      expect clients.map(client => revise(client, 1, revision, go_or_golang).status())
+        == [403, 404, 403, 403, 401]
+    }
+
+    expect revise(max, 99, 1, go_or_golang).status() == 404
+    for reason in ["", "é".repeat(201), "a\u{0}"] {
+      expect revise(max, 1, 1, go_or_golang, reason).status() == 400
+    }
+
+    expect saved == revised_rows()
+    for at, reason in ["é", "é".repeat(200), "two\nlines"] {
+      expect revise(max, 1, at + 1, go_or_golang, reason).status() == 200
+      expect rita.get("/openings/1/revisions").text_at("items.{at + 1}.reason") == reason
+    }
+  })
+}
+
+test "an old opening counts a skill twice until it's revised, which it can't be to do so again" {
+  test_db.run(main, database.Migrations.steps[..10], inserts: last_builds_rows, () => {
+    max = old_client("max")
+    expect revise(max, 1, 1, max.get("/openings/1").json_at("criteria")).status() == 400
+    expect ranking(max, 1) == ["1 ann 0.00 72.00"]
+    expect revise(max, 1, 1, two_years_required("c++")).json_at("moves") == "[]"
+    expect ranking(max, 1) == ["1 ann 0.00 36.00"]
   })
 }
 
@@ -1544,20 +1666,30 @@ fn set_up_applicant(name: Str) -> Customer {
     opening = post_opening(manager).int_at("id")
     _ = apply_to(applicant, opening)
     _ = try_out(manager, opening, backend_criteria)
+    _ = revise(manager, opening, 1, criteria, "{name} wrote golang")
     _ = manager.get("/openings/{opening}/applications/{id_of(applicant)}")
   }
 
   _ = applicant.get("/applications?after={applicant.get("/applications?limit=1").text_at("next")}")
-  staff: List<TestClient> = [admin(), manager, add_account("rita", "recruiter")]
+  rita = add_account("rita", "recruiter")
+  staff: List<TestClient> = [admin(), manager, rita]
   Customer {
     people: [applicant],
     staff,
     never_changes: [
-      (staff, "select * from application order by applicant_id, opening_id"),
+      ([admin(), rita], "select * from application order by applicant_id, opening_id"),
+      (
+        staff,
+        "select applicant_id, opening_id, submitted_at, history from application order by 1, 2",
+      ),
       (staff, "select * from job order by id"),
-      ([applicant], "select * from opening order by id"),
+      ([applicant, admin(), rita], "select * from opening order by id"),
+      ([applicant, admin(), rita], "select * from opening_revision order by opening_id, revision"),
     ],
-    never_sees: [([admin()], "select employer from job")],
+    never_sees: [
+      ([admin()], "select employer from job"),
+      ([applicant, admin()], "select reason from opening_revision where revision > 1"),
+    ],
     staff_only: [
       "/accounts/*",
       "POST /openings",
@@ -1574,7 +1706,7 @@ fn set_up_applicant(name: Str) -> Customer {
 }
 
 // This finds each route by itself, including any that's added later, and fails if one applicant can
-// see or change another's data. Nor may staff change it, or an admin see it.
+// see or change another's data. Nor may staff change what was sent, or an admin see it.
 test "each route keeps applicants apart" {
   set_time_limit(5m)
   access_test.run(with_server, set_up_applicant, read_rows: test_db.rows, except: [

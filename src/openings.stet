@@ -1,5 +1,5 @@
-// The routes for openings. An opening's criteria never change once it's posted, so that all of its
-// applicants are measured alike.
+// The routes for openings. Once one is posted, only revisions.stet changes its criteria, so that
+// all of its applicants are measured alike.
 import error
 import json { AsText, Json }
 import sql { Row }

@@ -7,10 +7,11 @@ import server/http
 import server/owned
 import server/row
 import server/verbs { Verbs }
-import ./access { Reviewer }
+import ./access { Reviewer, Reviser }
 import ./applications { WorkHistory }
 import ./assessment { Assessment, Verdict, assess }
 import ./criteria { Criteria, NewCriteria }
+import ./history { Start }
 import ./openings { Opening }
 import ./outcome { Change, Outcome }
 
@@ -18,6 +19,7 @@ pub fn add_routes(edit router: http.Router<Text>) {
   router.read("GET /openings/:id/revisions", list_revisions)
   router.with(http.Options { max_body: openings.max_body }, group => {
     group.read("POST /openings/:id/trial", try_criteria)
+    group.write("POST /openings/:id/revisions", post_revision)
   })
 }
 
@@ -64,6 +66,94 @@ fn try_criteria(reviewer: Reviewer, trial: Trial) -> Outcome {
   })
 
   outcome.summarize(revision, changes)
+}
+
+// ## Revising
+
+type Reason = Text where 1 <= it.char_count() <= 200, "must be 1 to 200 characters"
+
+// `revision` is the one that it replaces.
+data Correction is Json { criteria: NewCriteria, reason: Reason, revision: Int }
+
+// This is the one transaction that isn't serializable, since such a long one would lose to any
+// application that was sent meanwhile, each time that it was tried. It locks what it reads instead.
+// A request that waited for one of those locks is run again, and then sees the new criteria.
+fn post_revision(reviser: Reviser, correction: Correction) -> Outcome {
+  correction.criteria.check_visible("criteria")
+  db.bulk_transaction(tx => revise(reviser, edit tx, correction))
+}
+
+fn revise(reviser: Reviser, edit tx: Tx, correction: Correction) -> Outcome {
+  opening = lock_opening(reviser, edit tx)
+  if opening.revision != correction.revision {
+    fail error.conflict("that isn't the opening's present revision", code: "stale_revision")
+  }
+
+  // People can go on applying during the first pass. Replacing the criteria makes any more wait for
+  // the commit, so the second pass finds all who are left.
+  revision = opening.revision + 1
+  add_to_record(reviser, edit tx, revision, correction)
+  earlier = reassess(reviser, edit tx, revision, correction.criteria, opening.as_of)
+  replace_criteria(reviser, edit tx, revision, correction.criteria)
+  later = reassess(reviser, edit tx, revision, correction.criteria, opening.as_of)
+  outcome.summarize(revision, earlier + later)
+}
+
+fn reassess(
+  reviser: Reviser,
+  edit tx: Tx,
+  revision: Int,
+  wanted: Criteria,
+  as_of: Start,
+) -> List<Change> {
+  var changes = List<Change>()
+  for id in lock_applications_before(reviser, edit tx, revision) {
+    sent = find_submission(reviser.reviewer, edit tx, id)
+    assessed = assess(sent.history.value.jobs, wanted, as_of)
+    save(reviser, edit tx, revision, sent, assessed)
+    changes.push(sent.change_to(assessed))
+  }
+
+  changes
+}
+
+// main.stet has the rules that tie these together. A proof can't see what a statement does, so keep
+// each to its one statement.
+
+// This makes another revision wait, or a closing, but not an application.
+fn lock_opening(reviser: Reviser, edit tx: Tx) -> Opening {
+  rows = access.own_openings(reviser.manager)
+  error.found(tx.find_for_update<Opening>(rows, reviser.reviewer.opening_id))
+}
+
+fn add_to_record(reviser: Reviser, edit tx: Tx, revision: Int, correction: Correction) {
+  tx.execute("""
+    insert into {access.own_revisions(reviser.manager, reviser.reviewer.opening_id)}
+      (revision, criteria, reason, revised_at)
+    values ({revision}, {AsText(correction.criteria)}, {correction.reason}, now())
+    """)
+}
+
+// The revision is part of the key that applications refer to, so this waits for any that are being
+// added, and keeps out the rest.
+fn replace_criteria(reviser: Reviser, edit tx: Tx, revision: Int, wanted: Criteria) {
+  tx.must_change("""
+    update {access.own_openings(reviser.manager)} set revision = {revision}, criteria = {AsText(wanted)}
+    where id = {reviser.reviewer.opening_id}
+    """)
+}
+
+fn lock_applications_before(reviser: Reviser, edit tx: Tx, revision: Int) -> List<Int> {
+  rows = access.applications_to_revise(reviser)
+  tx.all<Int>("select applicant_id from {rows} where revision < {revision} for update")
+}
+
+fn save(reviser: Reviser, edit tx: Tx, revision: Int, sent: Submission, assessed: Assessment) {
+  tx.must_change("""
+    update {access.applications_to_revise(reviser)}
+    set revision = {revision}, assessment = {assessed.stamped()}
+    where applicant_id = {sent.applicant_id}
+    """)
 }
 
 // ## The record
