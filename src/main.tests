@@ -582,15 +582,17 @@ test "a closed opening takes no application, but one can still be withdrawn" {
 
 // ## Review
 
+fn fields_of(list: json.Node, fields: [Str]) -> List<Text> {
+  list.items()
+    .map(item => fields.map(field => "{item.at(field).json()}").join(" ").replace("\"", ""))
+}
+
 // Some fields of each item of a list, which is read two to a page.
 fn rows_of(reviewer: TestClient, path: Str, fields: [Str]) -> List<Text> {
   var rows = List<Text>(), after = ""
   loop {
     page = json.parse(reviewer.get("{path}?limit=2&after={after}").body)
-    for item in page.at("items").items() {
-      rows.push(fields.map(field => "{item.at(field).json()}").join(" ").replace("\"", ""))
-    }
-
+    rows.append(fields_of(page.at("items"), fields))
     after = page.at("next").opt_text() else return rows
   }
 }
@@ -747,6 +749,10 @@ fn replace_jobs(applicant: TestClient, career: Career) {
   }
 }
 
+fn counts_at(reply: Reply, side: Str) -> List<Int> {
+  ["qualified", "near_miss", "unqualified"].map(verdict => reply.int_at("{side}.{verdict}"))
+}
+
 // Takes each action on the server and in the model, and compares all six lists after each.
 fn follow(actions: [Action]) {
   with_server(() => {
@@ -774,6 +780,19 @@ fn follow(actions: [Action]) {
         :close_senior => {
           expect max.post("/openings/{ids[Int(Post.senior)]}/close", "").status() == 204
           model.close_senior()
+        }
+        :revise(post, terms) => {
+          (id, sent) = (ids[Int(post)], submissions())
+          tried = try_out(max, id, criteria_of(terms))
+          expect counts_at(tried, "before") == model.counts(post)
+          expect fields_of(json.parse(tried.body).at("moves"), ["name", "from", "to"])
+            == model.revise(post, terms)
+          expect counts_at(tried, "after") == model.counts(post)
+
+          replaced = tried.int_at("revision")
+          expect revise(max, id, replaced, criteria_of(terms)).body
+            == tried.body.replace("\"revision\":{replaced}", "\"revision\":{replaced + 1}")
+          expect sent == submissions()
         }
         :upgrade => {
           sent = submissions()
@@ -815,8 +834,12 @@ test "each applicant moves from list to list, and the ranks close up behind them
     :edit_and_apply(:ed, Career { go: 5, docker: 1 }, post),   // up into a tie
     :apply(:cy, post),
     :edit_and_apply(:ann, Career { go: 6, docker: 1 }, post),  // and back to first place
+    :revise(post, other),
+    :apply(:di, post),
     :close_senior,
     :edit_jobs(:ed, Career { go: 0, docker: 0 }),
+    :upgrade,
+    :revise(post, post),
     :upgrade,
     :withdraw(:ann, post),
     :upgrade,
@@ -1646,6 +1669,96 @@ test "whatever fails, applying again leaves one whole application" {
   })
 }
 
+test "of two revisions at once one succeeds, and measures whoever applies meanwhile" {
+  set_time_limit(10m)
+  with_server(() => {
+    max = add_account("max", "manager")
+    _ = post_opening(max, two_years_required("go"))
+    (ann, bo, cy) = (applied(1, "ann", []), applied(1, "bo", []), sign_up("cy"))
+    for applicant in [ann, cy] { _ = add_job(applicant, "2020-01", "2022-12", "golang") }
+
+    rivals = [go_or_golang, go_or_golang.replace("24", "40")]
+    statuses = simulate(only: [], () => tasks.map_index(5, i => match i {
+      0 | 1 => revise(max, 1, 1, rivals[i]).status()
+      2 => apply_to(ann, 1).status()
+      3 => apply_to(cy, 1).status()
+      else => bo.delete("/openings/1/application").status()
+    }))
+
+    expect statuses == [200, 409, 200, 200, 204] or statuses == [409, 200, 200, 200, 204]
+    verdict = if statuses[0] == 200 { "qualified" } else { "near_miss" }
+    expect test_db.rows("select applicant_id, revision, verdict from application order by 1")
+      == [["3", "2", verdict], ["5", "2", verdict]]
+    expect column(max, "/openings/1/revisions", "revision") == "1 2"
+    expect_saved_assessments_are_earned()
+  })
+}
+
+test "a reply that races a revision is all from before it, or all from after" {
+  set_time_limit(10m)
+  with_server(() => {
+    (max, ann) = set_up_go_opening()
+    before = List.filled_by(4, i => look_at_go_opening(max, ann, i))
+    during = simulate(only: [], () => tasks.map_index(5, i => match i {
+      4 => copy revise(max, 1, 1, go_or_golang).body
+      else => look_at_go_opening(max, ann, i)
+    }))
+
+    expect during[4] == golang_outcome(2)
+    for i in 0..4 {
+      expect during[i] == before[i] or during[i] == look_at_go_opening(max, ann, i)
+    }
+  })
+}
+
+fn look_at_go_opening(max: TestClient, ann: TestClient, way: Int) -> Text {
+  reply = match way {
+    0 => try_out(max, 1, go_or_golang)
+    1 => max.get("/openings/1/qualified")
+    2 => max.get("/openings/1/unmatched-skills")
+    else => ann.get("/openings/1/application")
+  }
+
+  reply.body
+}
+
+test "whatever cuts a revision short, the criteria, assessments and record are all old or all new" {
+  set_time_limit(10m)
+  with_server(() => {
+    (max, _) = set_up_go_opening()
+    (saved, sent) = (revised_rows(), submissions())
+    reply = simulate(() => revise(max, 1, 1, go_or_golang))
+    start_and_wait()
+
+    if saved == revised_rows() {
+      expect reply.end is not :status(200)
+      expect revise(max, 1, 1, go_or_golang).body == golang_outcome(2)
+    }
+
+    expect revise(max, 1, 1, go_or_golang).status() == 409
+    expect column(max, "/openings/1/revisions", "revision") == "1 2"
+    expect ranking(max, 1) == ["1 ann 0.00 36.00", "2 cy 0.00 30.00", "3 bo 0.00 24.00"]
+    expect_saved_assessments_are_earned()
+    expect sent == submissions()
+  })
+}
+
+test "a copy that's upgrading undoes no revision" {
+  set_time_limit(10m)
+  with_server(() => {
+    (max, _) = set_up_go_opening()
+    assess_as_an_earlier_build()
+    with db.Pool = db.new_pool(), db.Db = test_db.of_scene() {
+      _ = simulate(only: [], () => tasks.map_index(2, i => match i {
+        0 => expect revise(max, 1, 1, go_or_golang).status() == 200
+        else => reassessment.bring_up_to_date()
+      }))
+    }
+
+    expect_saved_assessments_are_earned()
+  })
+}
+
 // Each applicant is a customer, whom the staff serve.
 fn set_up_applicant(name: Str) -> Customer {
   (manager, applicant) = (add_account("max", "manager"), sign_up(name))
@@ -1758,6 +1871,23 @@ test "no other applicant can tell whether Ann has a history, or has applied" {
 
     carry_on(bo, opening)
     worlds.also_get(["/applications?limit=1", "/openings?limit=1"])
+  })
+}
+
+test "no applicant can tell why an opening was revised" {
+  set_time_limit(15m)
+  two_worlds.run(with_server, worlds => {
+    max = add_account("max", "manager")
+    opening = post_opening(max).int_at("id")
+    ann = applied(opening, "ann", [("2020-01", "", "golang")])
+    _ = worlds.secretly_either(
+      owner: max,
+      outsiders: [ann],
+      () => revise(max, opening, 1, go_or_golang, "Ann wrote golang"),
+      () => revise(max, opening, 1, go_or_golang, "A typo"),
+    )
+
+    carry_on(ann, opening)
   })
 }
 
