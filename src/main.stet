@@ -103,8 +103,9 @@ fn add_routes(edit router: http.Router<Text>) {
   })
 
   // These load many histories or criteria, which takes as long as there are of them. With a time
-  // limit of their own, `cpu` is only for each stretch between two statements.
-  router.with(http.Options { cpu: 5s, time_limit: 30m }, group => {
+  // limit of their own, `cpu` is only for each stretch between two statements. A full page of the
+  // largest criteria needs more than the usual memory.
+  router.with(http.Options { cpu: 5s, time_limit: 30m, memory: 1 << 30 }, group => {
     revisions.add_routes(edit group)
     unmatched.add_routes(edit group)
   })

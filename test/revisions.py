@@ -1,0 +1,249 @@
+#!/usr/bin/env python3
+# Tries and revises an opening of 3,000 applications on the built server: by itself, while people
+# apply and withdraw, with a kill partway, and with ten of the largest histories among them.
+import json, os, random, subprocess, threading, time, urllib.error, urllib.request
+from collections import Counter
+from concurrent.futures import ThreadPoolExecutor
+
+ADMIN = "the-admin-token-for-this-script"
+VERDICTS = {"qualified": "qualified", "near_miss": "near-misses", "unqualified": "unqualified"}
+OTHER_SKILLS = [f"tool {n}" for n in range(200)]
+
+
+def call(token, method, path, body=None):
+    request = urllib.request.Request(
+        os.environ["URL"] + path,
+        method=method,
+        data=None if body is None else json.dumps(body).encode(),
+        headers={"authorization": f"Bearer {token}", "content-type": "application/json"},
+    )
+    with urllib.request.urlopen(request, timeout=300) as reply:
+        return json.loads(reply.read() or "null")
+
+
+def timed(seconds, method, path, body=None):
+    began = time.monotonic()
+    reply = call(manager, method, path, body)
+    took = time.monotonic() - began
+    print(f"{method} {path}: {took:.2f} s")
+    assert took < seconds
+    return reply
+
+
+def start():
+    started = subprocess.Popen([os.environ["PROGRAM"]], env={**os.environ, "ADMIN_TOKEN": ADMIN})
+    for _ in range(300):
+        try:
+            call(ADMIN, "GET", "/me")
+            return started
+        except OSError:
+            time.sleep(0.1)
+    started.kill()
+    raise AssertionError("the server didn't start")
+
+
+def whole_list(path):
+    items, after = [], ""
+    while after is not None:
+        page = call(manager, "GET", f"{path}?after={after}")
+        items += page["items"]
+        after = page.get("next")
+    return items
+
+
+def go(months, also=()):
+    return {"required": [{"skill": "go", "months": months, "also": list(also)}]}
+
+
+def correction(revision, criteria):
+    return {"criteria": criteria, "reason": "They wrote golang", "revision": revision}
+
+
+# ## A plain model
+
+# Each applicant's jobs as they last sent them, as (the months, the skills).
+histories = {}
+
+
+def credit(id, criteria):
+    names = {"go", *criteria["required"][0]["also"]}
+    return len({month for months, skills in histories[id] if names & set(skills) for month in months})
+
+
+def verdict(id, criteria):
+    has, needs = credit(id, criteria), criteria["required"][0]["months"]
+    return "qualified" if has >= needs else "near_miss" if 4 * has >= 3 * needs else "unqualified"
+
+
+def outcome(revision, old, new):
+    changes = [(id, verdict(id, old), verdict(id, new)) for id in sorted(histories)]
+    return {
+        "revision": revision,
+        "before": {name: sum(was == name for _, was, _ in changes) for name in VERDICTS},
+        "after": {name: sum(now == name for _, _, now in changes) for name in VERDICTS},
+        "moves": [{"applicant_id": id, "name": "ann", "from": was, "to": now} for id, was, now in changes if was != now],
+    }
+
+
+def expect_all_at(revision, criteria):
+    opening, record = call(manager, "GET", "/openings/1"), whole_list("/openings/1/revisions")
+    assert opening["revision"] == len(record) == revision
+    assert opening["criteria"] == record[-1]["criteria"]
+    needs = criteria["required"][0]["months"]
+    assert opening["criteria"]["required"][0]["months"] == needs
+
+    listed = [
+        (row["applicant_id"], name, row["required_months"] if name == "qualified" else needs - row["months_short"])
+        for name, path in VERDICTS.items()
+        for row in whole_list(f"/openings/1/{path}")
+    ]
+    assert sorted(listed) == [(id, verdict(id, criteria), credit(id, criteria)) for id in sorted(histories)]
+
+
+# ## Applicants
+
+
+def add_job(account, first, length, skills):
+    start, end = (f"{month // 12}-{month % 12 + 1:02}" for month in (first, first + length - 1))
+    job = {"employer": "Acme", "title": "Dev", "start": start, "end": end, "skills": skills}
+    call(account["token"], "POST", "/jobs", job)
+    account["jobs"].append((range(first, first + length), skills))
+
+
+def add_ordinary_job(account, rng):
+    skills = [rng.choice(["go", "golang", "rust"]), *rng.sample(OTHER_SKILLS, 7)]
+    add_job(account, rng.randrange(2010 * 12, 2022 * 12), rng.randint(1, 24), skills)
+
+
+def new_applicant():
+    return {**call(ADMIN, "POST", "/accounts", {"name": "ann", "role": "applicant"}), "jobs": []}
+
+
+def apply(account):
+    call(account["token"], "PUT", "/openings/1/application")
+    histories[account["id"]] = list(account["jobs"])
+    return account
+
+
+def apply_with_five_jobs(seed):
+    account, rng = new_applicant(), random.Random(seed)
+    for _ in range(5):
+        add_ordinary_job(account, rng)
+    return apply(account)
+
+
+# The slowest kind of name in full-size.py.
+def long_skill(n):
+    return "\U00016d6a" * 58 + "\u200b" + chr(0x20000 + n)
+
+
+def apply_with_the_largest_history(_):
+    account = new_applicant()
+    for n in range(100):
+        add_job(account, 1940 * 12, 1000, [long_skill(50 * n + i) for i in range(50)])
+    return apply(account)
+
+
+# ## The checks
+
+
+def ordinary_size():
+    counts = Counter(skill for jobs in histories.values() for skill in {s for _, skills in jobs for s in skills})
+    del counts["go"]
+    timed(10, "GET", "/openings/1/unmatched-skills")
+    assert [(row["skill"], row["applicants"]) for row in whole_list("/openings/1/unmatched-skills")] == sorted(
+        counts.items(), key=lambda each: (-each[1], each[0])
+    )
+
+    old, new = go(24), go(24, ["golang"])
+    assert timed(10, "POST", "/openings/1/trial", {"criteria": new}) == outcome(1, old, new)
+    assert timed(10, "POST", "/openings/1/revisions", correction(1, new)) == outcome(2, old, new)
+    expect_all_at(2, new)
+
+
+# The applicants don't pause until both revisions have been answered. Returns the winner's criteria.
+def race(revision, rivals, accounts):
+    done = threading.Event()
+
+    def keep_busy(worker):
+        rng, own = random.Random(worker), accounts[worker::6]
+        while not done.is_set():
+            if worker < 4:
+                apply(new_applicant_with_a_job(rng))
+            elif worker == 4:
+                account = rng.choice(own)
+                add_ordinary_job(account, rng)
+                apply(account)
+            else:
+                account = own.pop()
+                call(account["token"], "DELETE", "/openings/1/application")
+                del histories[account["id"]]
+                accounts.remove(account)
+            done.wait(0.01)
+
+    def new_applicant_with_a_job(rng):
+        account = new_applicant()
+        add_ordinary_job(account, rng)
+        return account
+
+    def revise(criteria):
+        try:
+            return timed(60, "POST", "/openings/1/revisions", correction(revision, criteria))["revision"]
+        except urllib.error.HTTPError as e:
+            return e.code
+
+    with ThreadPoolExecutor(8) as pool:
+        workers = [pool.submit(keep_busy, worker) for worker in range(6)]
+        try:
+            answers = list(pool.map(revise, rivals))
+        finally:
+            done.set()
+        for worker in workers:
+            worker.result()
+
+    assert sorted(answers) == [revision + 1, 409], answers
+    winner = rivals[answers.index(revision + 1)]
+    expect_all_at(revision + 1, winner)
+    return winner
+
+
+def with_the_largest_criteria(revision):
+    def need(n):
+        also = [long_skill(6000 + 20 * n + i) for i in range(19)] + [long_skill(50 * n)]
+        related = [{"skill": long_skill(8000 + 20 * n + i), "percent": 80 + i} for i in range(20)]
+        return {"skill": long_skill(5000 + n), "months": 1000, "within_months": 1200, "also": also, "related": related}
+
+    largest = {"required": [need(n) for n in range(30)], "preferred": [need(n) for n in range(30, 60)]}
+    tried = timed(300, "POST", "/openings/1/trial", {"criteria": largest})
+    assert tried["after"] == {"qualified": 10, "near_miss": 0, "unqualified": len(histories) - 10}
+    assert timed(300, "POST", "/openings/1/revisions", correction(revision, largest)) == {**tried, "revision": revision + 1}
+    assert len(timed(300, "GET", "/openings/1/unmatched-skills")["items"]) == 100
+    assert len(timed(300, "GET", "/openings/1/revisions")["items"]) == revision + 1
+
+
+server = start()
+try:
+    manager = call(ADMIN, "POST", "/accounts", {"name": "max", "role": "manager"})["token"]
+    call(manager, "POST", "/openings", {"title": "Go", "criteria": go(24)})
+    with ThreadPoolExecutor(8) as pool:
+        accounts = list(pool.map(apply_with_five_jobs, range(3000)))
+    ordinary_size()
+    standing = race(2, [go(30, ["golang"]), go(36, ["rust"])], accounts)
+
+    with ThreadPoolExecutor(2) as pool:
+        list(pool.map(apply_with_the_largest_history, range(10)))
+
+        # The largest histories make it last for seconds, so this is partway.
+        cut_short = pool.submit(call, manager, "POST", "/openings/1/revisions", correction(3, go(12)))
+        time.sleep(0.5)
+        server.kill()
+        server.wait()
+        assert cut_short.exception()
+
+    server = start()
+    expect_all_at(3, standing)
+    race(3, [go(18, ["golang"]), go(20, ["rust"])], accounts)
+    with_the_largest_criteria(4)
+finally:
+    server.terminate()
+    server.wait()
