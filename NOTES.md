@@ -78,6 +78,8 @@
 - Sizes: 100 jobs in a history, 50 skills in a job, 30 required and 30 preferred skills in an opening,
   and 20 `also` and 20 related skills for each. A skill's name has up to 60 characters, and other
   names and titles 200. Months are 1 to 1200, percents 1 to 99, and weights 1 to 100.
+- A trial, a revision, the record and the unmatched skills each get 30 minutes and 1 GiB. The last needs
+  about that much for a hundred or two of the largest histories, if they share no skill.
 - One account's requests aren't limited. That's left to a proxy.
 - One address may sign up 300 applicants an hour. Sign-ups that are refused count too.
 - `/healthz` says that the server is ready even while the database is down.

@@ -19,7 +19,8 @@ everyone else.
 rules. Before it answers a request, the new build works out again each assessment that other rules
 made, from the history saved with it, even if its opening has closed. So verdicts and ranks may change,
 but what applicants submitted doesn't. New copies may start together, and a start that's cut short is
-finished by the next.
+finished by the next. Once this build has started on a database, one from before revisions won't,
+since it would overlook `also`.
 
 On an empty database, this posts an opening, applies to it, and shows the near miss:
 
@@ -68,10 +69,35 @@ Ann has 18 months of Go, and half credit for the 5 months of Rust that don't ove
 - **Lacks.** For each required skill that's short, `lacks` gives the months needed, credited and
   short, how many came from related skills, and how many more were too old to count.
 
+## Correcting the criteria
+A manager can see which skills the criteria miss, try a correction, and apply it to everyone:
+
+    call $MANAGER /openings/1/unmatched-skills
+
+    CRITERIA='{"required": [{"skill": "Go", "months": 18, "also": ["golang"]}]}'
+    call $MANAGER /openings/1/trial --json "{\"criteria\": $CRITERIA}"
+    call $MANAGER /openings/1/revisions --json "{\"criteria\": $CRITERIA,
+      \"reason\": \"18 months is enough\", \"revision\": 1}"
+
+The trial saves nothing, and has the same reply as the revision, but with the present `revision`:
+
+    {"revision":2,"before":{"qualified":0,"near_miss":1,"unqualified":0},
+      "after":{"qualified":1,"near_miss":0,"unqualified":0},
+      "moves":[{"applicant_id":3,"name":"Ann","from":"near_miss","to":"qualified"}]}
+
+Every opening begins at revision 1. A revision names the one that it replaces, and gets 409 if that
+isn't the present one, as a repeat does. It assesses each application again from its saved history and
+the opening's `as_of`, even if the opening has closed, and takes effect all at once. Applicants see the
+present criteria and their own new assessment, but never a reason.
+
+A trial or a revision of 3,000 ordinary applications takes under a second, and each of the largest
+histories can add most of another. Anyone who withdraws or applies again waits for a revision of that
+opening to end, and has to try again if that takes over 30 seconds.
+
 ## Routes
 Send a token as `Authorization: Bearer …`. The wrong role gets 403, and someone else's record gets
 404. A list has its `items`, and a `next` to send as `?after=` if there are more than `?limit=` (at
-most 100). A write may have an `idempotency-key` header, unless it makes a token.
+most 100). A write may have an `idempotency-key` header, unless it makes a token or a revision.
 
 | Who | Route | What it does |
 |-|-|-|
@@ -84,9 +110,13 @@ most 100). A write may have an `idempotency-key` header, unless it makes a token
 | Applicant | `PUT`, `GET`, `DELETE /openings/:id/application` | Applies, shows their assessment, or withdraws |
 | Applicant | `GET /applications` | Lists their verdicts |
 | Manager | `POST /openings`, `POST /openings/:id/close` | Posts an opening, or closes their own |
+| The opening's manager | `POST /openings/:id/revisions` | Replaces its `criteria`, given a `reason` and the `revision` that's replaced |
 | Recruiter, or the opening's manager | `GET /openings/:id/qualified` | Ranks those who qualify |
 | The same | `GET /openings/:id/near-misses`, `…/unqualified` | Lists the others with their lacks, fewest months short first |
 | The same | `GET /openings/:id/applications/:applicant_id` | Shows a whole assessment, and the history behind it |
+| The same | `GET /openings/:id/unmatched-skills` | Lists each `skill` in the saved histories that the criteria name nowhere, with its number of `applicants`, the most first |
+| The same | `POST /openings/:id/trial` | Shows what other `criteria` would do to the lists |
+| The same | `GET /openings/:id/revisions` | Lists each revision's `criteria`, oldest first, and from the second on its `reason` and `revised_at` |
 | Admin | `GET`, `POST /accounts` | Lists accounts, or adds one with a `name` and a `role`: `applicant`, `manager`, `recruiter` or `admin` |
 | Admin | `POST /accounts/:id/token` | Replaces a token that's lost, or that should stop working. Account 1 gets 409, since its token is `ADMIN_TOKEN`: change that, and restart every copy of the server |
 
@@ -96,9 +126,11 @@ most 100). A write may have an `idempotency-key` header, unless it makes a token
   lowers anyone's credit, and neither their order nor a repeated job changes it.
 - Every number that's shown for a required or a preferred skill is exact: the months credited, from
   related skills, too old and short. All work up to `as_of` is either credited or shown as too old.
+- A month under a name in `also` counts as one under the main name does, and not as from a related skill.
 - An applicant qualifies exactly when every required skill has its months, and is a near miss exactly
   when they don't qualify but every one has the stated share. Preferred skills never change a
-  verdict, and someone who never used a required skill or a related one is always unqualified.
+  verdict, and someone who never used a required skill, by any of its names, or a related one is
+  always unqualified.
 - The lacks are exactly the required skills that are short, and the total `months_short` is theirs.
 - `required_months` is exact. `preferred_score` is the exact worth of the preferred skills, rounded
   down once, and no skill is worth more than its weight. Nobody has a lower score than someone whose
@@ -107,16 +139,23 @@ most 100). A write may have an `idempotency-key` header, unless it makes a token
   score or more months short.
 - The totals behind `GET /experience` have just the history's skills, each with its exact months.
 
+**Proved** of the reply to a trial or a revision, given each applicant's verdict before and after: the
+counts are exact, and the moves are just those whose verdict differs. Finding those verdicts, and the
+order of the moves, are only tested.
+
 **Proved** for every route, including any that's added later, and for the upgrade (the claims are in
-src/main.stet), as long as src/access.stet offers no third way to change applications:
+src/main.stet), as long as src/access.stet offers no fourth way to change applications:
 - An application is only sent in with the assessment that its history earns, under its own opening's
-  criteria and `as_of`. In the same transaction, that opening was found open, and that history was
-  read for the same applicant.
+  criteria and `as_of`, and with their revision. In the same transaction, that opening was found open,
+  and that history was read for the same applicant.
 - An upgrade only replaces an assessment with the one that the application's saved history earns,
   under its own opening's criteria and `as_of`. The server doesn't listen until that has succeeded.
+- A revision only replaces an assessment with the one that the saved history earns, under the criteria
+  that it put on the record and the opening's `as_of`. It only gives the opening those same criteria,
+  as the next revision, and only if the manager named the present one.
 
 **Where the proofs stop:**
-- They don't see what a SQL statement does. So it's only tested that those behind the last two rules
+- They don't see what a SQL statement does. So it's only tested that those behind the last three rules
   read the right opening and the right jobs, and store just what they're given, and that an upgrade
   finds every assessment that's out of date.
 - They're about calls that return, and don't say that a request is accepted, or what its reply shows.
@@ -132,8 +171,12 @@ src/main.stet), as long as src/access.stet offers no third way to change applica
   included. Every route is also tried on another applicant's records. Nothing checks how long a reply
   takes, and account ids do show how many accounts there are.
 - The lists, their order and their ranks, which are SQL. They're compared with a model after each
-  step as people apply, withdraw and apply again. On the built server that's done for 500 applicants,
-  with preferred scores and ties across pages.
+  step as people apply, withdraw and apply again, and as the criteria are revised. On the built server
+  that's done for 500 applicants, with preferred scores and ties across pages.
+- That a revision does what its trial showed, and changes no history or `submitted_at`. That it's all
+  or nothing, with faults, a kill, a rival revision, and people applying and withdrawing. That a reply
+  which races it is from one revision, and that no applicant can tell its reason.
+- The unmatched skills, with their counts and their order.
 - That what's in the database agrees, by working out each saved assessment again from its rows.
 - That an upgrade changes no history or `submitted_at`, brings back no withdrawn application, and
   leaves alone what's up to date. It's tried with faults, with two copies, and beside new applications.
@@ -144,13 +187,14 @@ src/main.stet), as long as src/access.stet offers no third way to change applica
 - Requests that race, lost replies and crashes, and the largest history and criteria.
 
 **Checked as it's built:** a statement can only reach a table through src/access.stet. Only applying,
-withdrawing and the upgrade can use its functions for changing applications, and no statement changes
-an opening's criteria or its `as_of`.
+withdrawing, the upgrade and a revision can use its functions for changing applications. A trial saves
+nothing, and no statement changes an opening's `as_of`.
 
 **Checked at run time:**
-- By the database, whoever writes to it: an opening's criteria and `as_of` never change, a closed one
-  stays closed, an applicant has at most one application to an opening, with one verdict, and no
-  token is stored for the first admin.
+- By the database, whoever writes to it: an opening's criteria only change to those on its record for
+  the next revision, and each of its applications is marked with its present revision. No item of the
+  record is changed or deleted, `as_of` never changes, a closed opening stays closed, an applicant has
+  at most one application to an opening, with one verdict, and no token is stored for the first admin.
 - The ranges of dates, sizes and criteria, and that criteria repeat no skill, as they come in.
 - The limit on sign-ups. It's counted in memory, so each copy of the server has its own count, and a
   restart clears it.
