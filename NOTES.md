@@ -1,9 +1,10 @@
 # Notes
 
 ## Open questions about the spec
-- **Is the record enough to show why someone was turned down?** It has every revision's criteria, but
-  no earlier assessment. Once someone applies again or withdraws, the history that an earlier revision
-  measured is gone too.
+- **Should applicants see an opening's `counts`?** The ticket that added them makes no exception, but
+  they'd break rule 5: if only Ann and Bo have applied, Bo takes away his own verdict and has hers. Among
+  more, he can watch which number rises as she applies. So applicants get no `counts`, unless the owner
+  relaxes that rule.
 
 ## Rules that must always hold
 1. A calendar month counts once toward a skill, however many of my jobs overlapped in it.
@@ -26,6 +27,7 @@
     fails or is cut short changes nothing.
 11. An opening's `as_of` and the record of its revisions never change, and no applicant sees a
     revision's reason.
+12. An opening's counts are always the sizes of its three lists.
 
 ## Other rules
 - Recency is a window, as in "24 months within the last 60". Only the months inside it count, so one
@@ -38,6 +40,7 @@
 - Those who qualify are ranked by the `preferred_score` that's shown, and then by `required_months`.
 - The service is for one employer. Every recruiter reads every opening's applications, and anyone
   who's signed in reads every opening's criteria.
+- Every manager, recruiter and admin gets every opening's `counts`, even if they can't read its lists.
 - An opening's criteria only change by a revision, which only its manager makes. A closed opening can
   be revised, but not reopened.
 - A revision may leave the criteria as they are, and still counts as one. Its reason is any text of 1
