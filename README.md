@@ -90,6 +90,9 @@ isn't the present one, as a repeat does. It assesses each application again from
 the opening's `as_of`, even if the opening has closed, and takes effect all at once. Applicants see the
 present criteria and their own new assessment, but never a reason.
 
+The record of revisions shows which criteria stood and when, but not what anyone's assessment was
+under them. No earlier assessment or history is kept, so that withdrawing really deletes an application.
+
 A trial or a revision of 3,000 ordinary applications takes under a second, and each of the largest
 histories can add most of another. Anyone who withdraws or applies again waits for a revision of that
 opening to end, and has to try again if that takes over 30 seconds.
