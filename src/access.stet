@@ -12,7 +12,7 @@ import server/row
 import server/row_ids
 import server/tables
 import server/verbs { NoDatabase }
-import ./assessment { rules_version }
+import ./assessment { Verdict, rules_version }
 
 // ## Callers
 
@@ -220,6 +220,17 @@ pub fn applications_to_revise(reviser: Reviser) -> sql.Writable<Applications, sq
 
 pub fn applications_for(reviewer: Reviewer) -> sql.Rows<Applications> {
   Applications.whole().shared().read_only().where("opening_id = {reviewer.opening_id}")
+}
+
+pub data Anonymized is Row { opening_id: Int, verdict: Verdict }
+
+// Everyone's verdicts, to be counted. An applicant gets none, since from an opening's counts they
+// could work out another's verdict.
+pub fn verdicts_for(user: SignedIn<Text>) -> sql.Rows<Anonymized>? {
+  claim (result is none) == (user.role == Int(Role.applicant))
+
+  if user.role == Int(Role.applicant) { return none }
+  Applications.whole().any_owner_read<Anonymized>("true")
 }
 
 pub data Named is Row { id: Int, name: Text }

@@ -1,6 +1,7 @@
 // The routes for openings. Once one is posted, only revisions.stet changes its criteria, so that
 // all of its applicants are measured alike.
 import error
+import format { Flat }
 import json { AsText, Json }
 import sql { Row }
 import server/db { Page, Tx }
@@ -10,9 +11,11 @@ import server/row
 import server/row_ids { Id }
 import server/verbs { Verbs }
 import ./access { Manager, Openings }
+import ./assessment { Verdict }
 import ./criteria { Criteria, NewCriteria }
 import ./history { Start }
 import ./label { Label }
+import ./outcome { Counts }
 
 pub fn add_routes(edit router: http.Router<Text>) {
   router.read("GET /openings", list_openings)
@@ -37,6 +40,25 @@ pub data Opening is Json, Row {
 
 Opening is row_ids.Searchable { skip criteria }
 
+// `counts` has the sizes of the opening's lists, unless the caller may not know them.
+data Counted is Json, Row { opening: Flat<Opening>, counts: AsText<Counts>? }
+
+// One statement reads an opening and counts its lists, so both are from the same revision.
+fn counted_for(user: SignedIn<Text>) -> sql.Rows<Counted> {
+  verdicts =
+    access.verdicts_for(user) else return "select *, null::jsonb as counts from {access.openings()}"
+
+  """
+    select *, (
+      select jsonb_build_object(
+        'qualified', count(*) filter (where verdict = {Verdict.qualified}),
+        'near_miss', count(*) filter (where verdict = {Verdict.near_miss}),
+        'unqualified', count(*) filter (where verdict = {Verdict.unqualified}))
+      from {verdicts} where opening_id = opening.id) as counts
+    from {access.openings()}
+    """
+}
+
 data Summary is Json, Row {
   id: Int,
   manager_id: Int,
@@ -44,17 +66,20 @@ data Summary is Json, Row {
   is_open: Bool,
   as_of: Start,
   revision: Int,
+  counts: AsText<Counts>?,
 }
 
 data Filter is http.Query { is_open: Bool? = none }
 
-fn list_openings(_: SignedIn<Text>, filter: Filter, paging: owned.Wanted<100>) -> Page<Summary> {
-  var rows = access.openings()
+fn list_openings(user: SignedIn<Text>, filter: Filter, paging: owned.Wanted<100>) -> Page<Summary> {
+  var rows = counted_for(user)
   if filter.is_open is some(is_open) { rows = rows.where("is_open = {is_open}") }
   db.page<Summary>(rows, "id desc", paging.page())
 }
 
-fn show_opening(_: SignedIn<Text>, id: Int) -> Opening { find(id) }
+fn show_opening(user: SignedIn<Text>, id: Int) -> Counted {
+  error.found(db.one<Counted>("select * from {counted_for(user)} where id = {id}"))
+}
 
 pub fn find(id: Int) -> Opening {
   error.found(db.one<Opening>("select * from {access.openings()} where id = {id}"))

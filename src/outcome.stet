@@ -5,7 +5,7 @@ import ./assessment { Verdict }
 // An applicant's verdict before and after. The two may be the same.
 pub data Change { applicant_id: Int, name: Text, from: Verdict, to: Verdict }
 
-pub data Counts { qualified: Int, near_miss: Int, unqualified: Int }
+pub data Counts is Json { qualified: Int, near_miss: Int, unqualified: Int }
 
 pub data Outcome is Json { revision: Int, before: Counts, after: Counts, moves: List<Change> }
 
