@@ -753,7 +753,7 @@ fn counts_at(reply: Reply, side: Str) -> List<Int> {
   ["qualified", "near_miss", "unqualified"].map(verdict => reply.int_at("{side}.{verdict}"))
 }
 
-// Takes each action on the server and in the model, and compares all six lists after each.
+// Takes each action on the server and in the model, and then compares all six lists and counts.
 fn follow(actions: [Action]) {
   with_server(() => {
     (max, people) = (add_account("max", "manager"), Person.all.map(person => sign_up(person.name)))
@@ -802,6 +802,7 @@ fn follow(actions: [Action]) {
         }
       }
 
+      newest_first = max.get("/openings")
       for post in Post.all {
         path = "/openings/{ids[Int(post)]}"
         ranked = ["rank", "name", "preferred_score", "required_months"]
@@ -810,6 +811,9 @@ fn follow(actions: [Action]) {
           expect rows_of(max, "{path}/{list}", ["name", "months_short"])
             == model.short(post, is_near)
         }
+
+        expect counts_at(max.get(path), "counts") == model.counts(post)
+        expect counts_at(newest_first, "items.{1 - Int(post)}.counts") == model.counts(post)
       }
 
       expect_saved_assessments_are_earned()
@@ -982,6 +986,7 @@ test "an upgrade puts an applicant on the same list as one who sends that histor
     (max, ann, bo) = (old_client("max"), old_client("ann"), old_client("bo"))
     expect ranking(max, 1) == ["1 ann 0.00 36.00"]
     expect column(max, "/openings/1/{each("near-misses", "unqualified")}", "name") == ""
+    expect counts_seen_by(max) == [1, 0, 0]
     expect ann.get("/applications").text_at("items.0.verdict") == "qualified"
 
     expect bo.post("/jobs", three_years_of("machine  learning")).status() == 201
@@ -1693,6 +1698,7 @@ test "applicants who apply at once, and twice over, are each listed once" {
 
     rita = add_account("rita", "recruiter")
     expect column(rita, "/openings/{opening}/qualified", "name") == "cy bo ann"
+    expect counts_seen_by(rita) == [3, 0, 0]
   })
 }
 
@@ -1727,6 +1733,8 @@ test "an application that races an edit and a withdrawal is whole, and on one li
     lists = ["qualified", "near-misses", "unqualified"].map(list => {
       column(rita, "/openings/{opening}/{list}", "name")
     })
+
+    expect counts_seen_by(rita) == lists.map(names => names.words().count())
 
     own = ann.get("/openings/{opening}/application")
     if own.status() == 404 {
@@ -1785,14 +1793,14 @@ test "a reply that races a revision is all from before it, or all from after" {
   set_time_limit(10m)
   with_server(() => {
     (max, ann) = set_up_go_opening()
-    before = List.filled_by(4, i => look_at_go_opening(max, ann, i))
-    during = simulate(only: [], () => tasks.map_index(5, i => match i {
-      4 => copy revise(max, 1, 1, go_or_golang).body
+    before = List.filled_by(6, i => look_at_go_opening(max, ann, i))
+    during = simulate(only: [], () => tasks.map_index(7, i => match i {
+      6 => copy revise(max, 1, 1, go_or_golang).body
       else => look_at_go_opening(max, ann, i)
     }))
 
-    expect during[4] == golang_outcome(2)
-    for i in 0..4 {
+    expect during[6] == golang_outcome(2)
+    for i in 0..6 {
       expect during[i] == before[i] or during[i] == look_at_go_opening(max, ann, i)
     }
   })
@@ -1803,6 +1811,8 @@ fn look_at_go_opening(max: TestClient, ann: TestClient, way: Int) -> Text {
     0 => try_out(max, 1, go_or_golang)
     1 => max.get("/openings/1/qualified")
     2 => max.get("/openings/1/unmatched-skills")
+    3 => max.get("/openings/1")
+    4 => max.get("/openings")
     else => ann.get("/openings/1/application")
   }
 
@@ -1825,6 +1835,7 @@ test "whatever cuts a revision short, the criteria, assessments and record are a
     expect revise(max, 1, 1, go_or_golang).status() == 409
     expect column(max, "/openings/1/revisions", "revision") == "1 2"
     expect ranking(max, 1) == ["1 ann 0.00 36.00", "2 cy 0.00 30.00", "3 bo 0.00 24.00"]
+    expect counts_seen_by(max) == [3, 0, 0]
     expect_saved_assessments_are_earned()
     expect sent == submissions()
   })
