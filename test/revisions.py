@@ -98,6 +98,7 @@ def expect_all_at(revision, criteria):
         for row in whole_list(f"/openings/1/{path}")
     ]
     assert sorted(listed) == [(id, verdict(id, criteria), credit(id, criteria)) for id in sorted(histories)]
+    assert opening["counts"] == {name: sum(on == name for _, on, _ in listed) for name in VERDICTS}
 
 
 # ## Applicants

@@ -1,6 +1,6 @@
 #!/usr/bin/env python3
 # Upgrades thousands of applications, and the largest, with real copies of the built server. One is
-# killed partway, and then two start together.
+# killed partway, and then two start together. Last, it reads the counts of 100 saved openings.
 import json, os, shutil, subprocess, sys, time, urllib.request
 
 ADMIN = "the-admin-token-for-this-script"
@@ -99,6 +99,59 @@ def rows(columns):
     return sql(f"select {columns} from application order by applicant_id, opening_id")
 
 
+def call(token, method, path, body=None):
+    request = urllib.request.Request(
+        os.environ["URL"] + path,
+        method=method,
+        data=None if body is None else json.dumps(body).encode(),
+        headers={"authorization": f"Bearer {token}", "content-type": "application/json"},
+    )
+    with urllib.request.urlopen(request, timeout=60) as reply:
+        return json.load(reply)
+
+
+def add_account(role):
+    return call(ADMIN, "POST", "/accounts", {"name": "sam", "role": role})
+
+
+# Nothing is saved for counts, so these are the rows that a build from before them would have left.
+# One applicant on each list applies to every opening, and the rest are copies.
+def add_a_page_of_openings(counts):
+    manager = add_account("manager")["token"]
+    opening = {"title": "Go", "criteria": {"required": [{"skill": "go", "months": 24}]}}
+    ids = [call(manager, "POST", "/openings", opening)["id"] for _ in range(100)]
+    for verdict, end in [("qualified", "2021-12"), ("near_miss", "2021-06"), ("unqualified", "2021-05")]:
+        first = add_account("applicant")
+        job = {"employer": "Acme", "title": "Dev", "start": "2020-01", "end": end, "skills": ["go"]}
+        call(first["token"], "POST", "/jobs", job)
+        for id in ids:
+            call(first["token"], "PUT", f"/openings/{id}/application")
+        sql(f"""
+            with others as (
+              insert into account (name, role)
+              select 'sam', 'applicant' from generate_series(2, {counts[verdict]}) returning id)
+            insert into application (applicant_id, opening_id, history, assessment)
+            select others.id, opening_id, history, assessment
+            from others, application where applicant_id = {first["id"]}
+            """)
+    return ids
+
+
+def count_saved_openings():
+    counts = {"qualified": 150, "near_miss": 50, "unqualified": 100}
+    ids, recruiter = add_a_page_of_openings(counts), add_account("recruiter")["token"]
+    stop_all()
+    start(PORT)
+    wait_until(lambda: answers(PORT))
+
+    began = time.monotonic()
+    page = call(recruiter, "GET", "/openings?limit=100")
+    took = time.monotonic() - began
+    print(f"100 openings were counted in {took:.2f} s")
+    assert [(item["id"], item["counts"]) for item in page["items"]] == [(id, counts) for id in reversed(ids)]
+    assert took < 1
+
+
 try:
     start(PORT)  # This creates the tables.
     wait_until(lambda: answers(PORT))
@@ -132,5 +185,7 @@ try:
     start(PORT)
     wait_until(lambda: answers(PORT))
     assert rows("xmin") == versions
+
+    count_saved_openings()
 finally:
     stop_all()
