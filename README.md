@@ -69,6 +69,15 @@ Ann has 18 months of Go, and half credit for the 5 months of Rust that don't ove
 - **Lacks.** For each required skill that's short, `lacks` gives the months needed, credited and
   short, how many came from related skills, and how many more were too old to count.
 
+## How many have applied
+`GET /openings/:id`, and each item of `GET /openings`, has the present size of each of the opening's
+three lists, even if it has closed:
+
+    "counts":{"qualified":0,"near_miss":1,"unqualified":0}
+
+Every manager, recruiter and admin gets them, for every opening. **An applicant gets no `counts`,**
+since from those they could work out another applicant's verdict.
+
 ## Correcting the criteria
 A manager can see which skills the criteria miss, try a correction, and apply it to everyone:
 
@@ -107,7 +116,7 @@ most 100). A write may have an `idempotency-key` header, unless it makes a token
 | Anyone | `POST /applicants` | Signs up with a `name`, and returns a token |
 | Anyone | `GET /healthz` | Says whether the server is ready |
 | Signed in | `GET /me` | Shows the caller's account |
-| Signed in | `GET /openings`, `GET /openings/:id` | Lists openings, optionally `?is_open=true`, or shows one's criteria |
+| Signed in | `GET /openings`, `GET /openings/:id` | Lists openings, optionally `?is_open=true`, or shows one's criteria. All but applicants also get `counts` |
 | Applicant | `GET`, `POST /jobs`; `PUT`, `DELETE /jobs/:id` | Keeps their work history |
 | Applicant | `GET /experience` | Totals their months in each skill, up to this month |
 | Applicant | `PUT`, `GET`, `DELETE /openings/:id/application` | Applies, shows their assessment, or withdraws |
@@ -179,6 +188,9 @@ src/main.stet), as long as src/access.stet offers no fourth way to change applic
 - That a revision does what its trial showed, and changes no history or `submitted_at`. That it's all
   or nothing, with faults, a kill, a rival revision, and people applying and withdrawing. That a reply
   which races it is from one revision, and that no applicant can tell its reason.
+- That an opening's `counts` are the sizes of its lists, and that no applicant is sent them. They aren't
+  saved, but counted by the statement that reads the opening. They're compared with the same model
+  after each step, and a page of 100 openings with 300 applications each has to come within a second.
 - The unmatched skills, with their counts and their order.
 - That what's in the database agrees, by working out each saved assessment again from its rows.
 - That an upgrade changes no history or `submitted_at`, brings back no withdrawn application, and
