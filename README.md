@@ -145,34 +145,39 @@ most 100). A write may have an `idempotency-key` header, unless it makes a token
   always unqualified.
 - The lacks are exactly the required skills that are short, and the total `months_short` is theirs.
 - `required_months` is exact. `preferred_score` is the exact worth of the preferred skills, rounded
-  down once, and no skill is worth more than its weight. Nobody has a lower score than someone whose
-  preferred skills are worth no more in all.
+  down once, and no skill is worth more than its weight. Equal worth gets an equal score, and more
+  never gets a lower one.
 - Someone with at least as much credit as another in every skill never has a worse verdict, a lower
   score or more months short.
 - The totals behind `GET /experience` have just the history's skills, each with its exact months.
 
-**Proved** of the reply to a trial or a revision, given each applicant's verdict before and after: the
-counts are exact, and the moves are just those whose verdict differs. Finding those verdicts, and the
-order of the moves, are only tested.
+**Proved** of the code that sums up a trial or a revision, given each applicant's verdict before and
+after: `before` and `after` are exact, and `moves` has just those whose verdict differs. Finding those
+verdicts is only tested, and so is listing each move once and in order.
 
-**Proved** for every route, including any that's added later, and for the upgrade (the claims are in
-src/main.stet), as long as src/access.stet offers no fourth way to change applications:
-- An application is only sent in with the assessment that its history earns, under its own opening's
-  criteria and `as_of`, and with their revision. In the same transaction, that opening was found open,
-  and that history was read for the same applicant.
+**Proved** of every assessment that's saved, even by a route that's added later (the claims are in
+src/main.stet):
+- Applying saves the assessment that the applicant's own history earns, under the opening's present
+  criteria and `as_of`. The opening was found open, and the history was read, in the same transaction.
 - An upgrade only replaces an assessment with the one that the application's saved history earns,
-  under its own opening's criteria and `as_of`. The server doesn't listen until that has succeeded.
+  under its own opening's criteria and `as_of`. The server doesn't listen until the upgrade has ended.
 - A revision only replaces an assessment with the one that the saved history earns, under the criteria
-  that it put on the record and the opening's `as_of`. It only gives the opening those same criteria,
-  as the next revision, and only if the manager named the present one.
+  that it put on the record and the opening's `as_of`.
+
+**Proved** of the step in a revision that replaces the opening's criteria: it uses those that were put on
+the record, as the next revision, and only if the one that's named is the present one. No proof stops
+other code from changing criteria. The database checks such a change against the record (see below).
 
 **Where the proofs stop:**
-- They don't see what a SQL statement does. So it's only tested that those behind the last three rules
-  read the right opening and the right jobs, and store just what they're given, and that an upgrade
-  finds every assessment that's out of date.
-- They're about calls that return, and don't say that a request is accepted, or what its reply shows.
-- They take two skills to be the same if their keys are. Making a key from a name is only tested,
-  with every kind of space, every invisible character and every one that has a plain form.
+- They don't see what a SQL statement does. It's only tested that statements read the right opening
+  and the right jobs, and store just what they're given.
+- They don't say that an upgrade or a revision reaches every application. That's tested, and the
+  database refuses a revision that misses one.
+- They cover the three ways that src/access.stet offers to change applications: an applicant's, the
+  upgrade's and a revision's. If a programmer adds another, it needs claims of its own.
+- They don't cover reading a request or writing its reply, and don't say that a request succeeds.
+- Which names are the same skill is only tested. REVIEWS.md has some that should match and don't: those
+  with a Turkish İ or ı, a control character or the Braille blank.
 - An assessment is out of date if it wasn't saved with this build's `rules_version`, which a
   programmer has to raise when the rules change. A test of a fixed sample of assessments and names
   fails as a reminder, but only if the change shows in that sample.
