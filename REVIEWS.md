@@ -46,3 +46,41 @@ These were seen too, and could hurt a user. README.md or NOTES.md already names 
 - **Any manager gets any opening's counts.** If only one person has applied, that's their verdict.
 - **Look-alike names earn nothing,** such as "C♯" toward "C#", or "C++" with a Cyrillic С. They do show
   in the unmatched skills.
+
+## 2027-01-06, of 85e2db8
+The code is the same as in the review above, so its findings stand. This one looked elsewhere.
+
+### What was tried
+All of it was on the built server, with Postgres. Large numbers of applications were copied by SQL.
+- Upgrades from data that two real earlier builds wrote, 79b4869 and d14a8b3. All 480 applications kept
+  what was submitted, and agreed with a fresh one. Idempotency keys lasted, and neither build would
+  start again.
+- The database's connections cut at a random moment in each of 25 revisions, and a dump and restore.
+- A revision of over a minute, callers who hang up, and five trials at once.
+- 280 people signing up, applying and withdrawing, up to 150 at a time.
+- Lists, trials and revisions among 40,000 applications, even with Postgres's statistics out of date.
+- Misspelled and repeated fields, a second id in the query or the body, odd reasons, and pages of
+  unmatched skills that end on quotes, backslashes or the longest names.
+- Leaks in headers, one idempotency key from two people, a repeat after withdrawing, a replaced token
+  at a second copy, and the limit on sign-ups behind a proxy, with forged addresses.
+
+### Bugs
+There's one, and it's small. No verdict, rank or count was found wrong.
+
+1. **The record dates a revision from before it took effect.** An opening requires 24 months of Go, and
+   has 30 of the largest histories. Its manager revises it to 60 months, which takes 11 s. Five seconds
+   in, Bo applies with 36 months. `revised_at` should be after his `submitted_at`, since he's told
+   `qualified` at revision 1, and README.md says that the record shows "which criteria stood and when".
+   It's 17:04:48, though he applied at 17:04:53, and the opening showed revision 1 until 17:04:59. So by
+   the record, he applied when 60 months were required. With 3,000 ordinary applications, the same
+   happened to someone who applied 0.2 s in. Bo does end up rightly assessed, at revision 2.
+
+### For the owner to decide
+The first two were seen with 91 of the largest histories in one opening.
+- **An opening can't be closed during a long revision.** In one of 73 s, the closing waited 30 s and got
+  503, and a new application was accepted while it waited. README.md gives that wait only for
+  withdrawing and applying again. Those got 503 too, and the application that was to be withdrawn stayed.
+- **Four long trials hold up every other opening's.** A trial of an opening with one application then
+  took 36 s in place of 0.01 s, and so did its unmatched skills. No request failed.
+- **A revision's reason may be a single space.** NOTES.md allows any text, but the record is meant to
+  show later why someone was turned down, and can't be corrected.
