@@ -466,6 +466,41 @@ test "a phone's punctuation earns the same as a keyboard's, but another alphabet
   })
 }
 
+// The verdict and the months that three years of one skill earn, where two of another are required.
+fn earned_by(held: Str, wanted: Str) -> Text {
+  (max, ann) = (add_account("max", "manager"), sign_up("ann"))
+  opening = post_opening(max, two_years_required(wanted)).int_at("id")
+  expect ann.post("/jobs", three_years_of(held)).status() == 201
+  reply = apply_to(ann, opening)
+  "{reply.text_at("assessment.verdict")} {reply.json_at("assessment.required_months")}"
+}
+
+test "a skill spelled with any i earns the same, but other accents matter" {
+  with_server(() => {
+    expect earned_by("ingilizce", "İngilizce") == "qualified 36.00"
+    expect earned_by("İNGİLİZCE", "İngilizce") == "qualified 36.00"
+    expect earned_by("YAZILIM", "yazılım") == "qualified 36.00"
+    expect earned_by("LİNUX", "Linux") == "qualified 36.00"
+    expect earned_by("Cozum", "Çözüm") == "unqualified 0.00"
+    expect earned_by("sí", "si") == "unqualified 0.00"
+  })
+}
+
+test "totals and unmatched skills are spelled with a plain i, and other names as they were sent" {
+  with_server(() => {
+    max = add_account("max", "manager")
+    opening = post_opening(max, two_years_required("İş")).int_at("id")
+    held = [("2020-01", "2020-12", "YAZILIM"), ("2020-07", "2021-12", "yazılım")]
+    ann = applied(opening, "ann", held)
+    expect ann.get("/experience").json_at("skills") == `[{"skill":"yazilim","months":24.00}]`
+    expect unmatched_in(max, opening) == ["yazilim 1"]
+
+    expect ann.get("/jobs").text_at("items.1.skills.0") == "yazılım"
+    expect ann.get("/openings/1").text_at("criteria.required.0.skill") == "i\u{307}ş"
+    expect ann.get("/openings/1/application").text_at("assessment.lacks.0.skill") == "i\u{307}ş"
+  })
+}
+
 const go_or_golang: Str = `{"required":[{"skill":"go","months":24,"also":["golang"]}]}`
 
 test "another name is matched as any skill is, and leaves the applicant's own totals alone" {
@@ -993,6 +1028,54 @@ test "an upgrade puts an applicant on the same list as one who sends that histor
     expect apply_to(bo, 1).json_at("assessment")
       == ann.get("/openings/1/application").json_at("assessment")
     expect ranking(max, 1) == ["1 bo 0.00 36.00", "1 ann 0.00 36.00"]
+  })
+}
+
+// The first rules gave Ann nothing for her three years of each opening's skill.
+const lost_credit_rows: [Sql] = [
+  old_accounts,
+  """
+    insert into opening (manager_id, title, is_open, as_of, criteria) values
+    (2, 'Teacher', false, '2026-12', '\{"required": [\{"skill": "i\u{307}ngilizce", "months": 24}]}')
+    """,
+  """
+    insert into application (applicant_id, opening_id, history, assessment)
+    select 3, id, jsonb_build_object('jobs', jsonb_build_array(jsonb_build_object(
+        'employer', 'Acme', 'title', 'Engineer', 'start', '2020-01', 'end', '2022-12',
+        'skills', array[skill]))),
+      '\{"rules_version": 1, "verdict": "unqualified", "lacks": [], "required": [], "preferred": [],
+      "preferred_score": 0.00, "required_months": 0.00, "months_short": 24.00}'
+    from unnest(array['ingilizce']) with ordinality as held (skill, id)
+    """,
+]
+
+test "an upgrade restores credit that was lost to how a skill was spelled, even in a closed opening" {
+  test_db.run(main, database.Migrations.steps, autostart: false, inserts: lost_credit_rows, () => {
+    sent = submissions()
+    start_and_wait()
+    for opening in 1..=sent.size {
+      expect ranking(old_client("max"), opening) == ["1 ann 0.00 36.00"]
+      expect old_client("ann").get("/openings/{opening}/application").int_at("revision") == 1
+    }
+
+    expect sent == submissions()
+  })
+}
+
+test "saved criteria with one name spelled with two kinds of i still load, but can't be posted anew" {
+  old_rows: [Sql] = [
+    old_accounts,
+    """
+      insert into opening (manager_id, title, as_of, criteria) values (2, 'Engineer', '2026-12',
+        '\{"required": [\{"skill": "yazılım", "months": 24, "also": ["yazilim"]}]}')
+      """,
+  ]
+
+  test_db.run(main, database.Migrations.steps, inserts: old_rows, () => {
+    (max, ann) = (old_client("max"), old_client("ann"))
+    _ = add_job(ann, "2020-01", "2022-12", "yazılım YAZILIM")
+    expect apply_to(ann, 1).json_at("assessment.required_months") == "36.00"
+    expect post_opening(max, max.get("/openings/1").json_at("criteria")).status() == 400
   })
 }
 
