@@ -56,6 +56,28 @@ test "a curly apostrophe, an en dash or a full-width form is its plain one, wher
   }
 }
 
+// A name in upper and in lower case, by Unicode's usual rules and by Turkish ones. A Greek iota
+// below a letter becomes a capital after it, so Unicode has the accents put in order first.
+fn cases_of(name: Str) -> List<Text> {
+  [
+    unicode.upper(unicode.nfd(name)),
+    unicode.lower(name),
+    unicode.upper(unicode.nfd(name).replace("i", "İ")),
+    unicode.lower(name.replace("İ", "i").replace("I", "ı")),
+  ]
+}
+
+// The accents go above, below and through a letter, and the last two are a dot that's typed apart.
+test "case never makes another skill, whatever the letter, its accent or the language" {
+  for letter in chars_with("Cased") {
+    for accent in ["", "\u{301}", "\u{323}", "\u{328}", "\u{338}", "\u{307}", "\u{200b}\u{307}"] {
+      for name in ["{letter}{accent}", "a{letter}{accent}b"] {
+        for other in cases_of(name) { expect skill_named(other).key == skill_named(name).key }
+      }
+    }
+  }
+}
+
 test "whatever else can be seen still tells two skills apart" {
   hidden = Set.of(chars_with("Default_Ignorable_Code_Point") + chars_with("White_Space"))
   forms = plain_forms()
