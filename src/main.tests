@@ -501,6 +501,22 @@ test "totals and unmatched skills are spelled with a plain i, and other names as
   })
 }
 
+test "a skill spelled with a control character or the Braille blank earns its credit" {
+  with_server(() => {
+    for held in ["Go\u{2800}", "Go\u{7f}", "Go\u{9d}", "G\u{9d}o"] {
+      expect earned_by(held, "Go") == "qualified 36.00"
+    }
+
+    for held in ["SQL\u{2800}Server", "SQL\u{85}Server"] {
+      expect earned_by(held, "SQL Server") == "qualified 36.00"
+    }
+
+    for refused in [`Go\u0001`, `\u2800`] {
+      expect sign_up("bo").post("/jobs", three_years_of(refused)).status() == 400
+    }
+  })
+}
+
 const go_or_golang: Str = `{"required":[{"skill":"go","months":24,"also":["golang"]}]}`
 
 test "another name is matched as any skill is, and leaves the applicant's own totals alone" {
@@ -1036,7 +1052,8 @@ const lost_credit_rows: [Sql] = [
   old_accounts,
   """
     insert into opening (manager_id, title, is_open, as_of, criteria) values
-    (2, 'Teacher', false, '2026-12', '\{"required": [\{"skill": "i\u{307}ngilizce", "months": 24}]}')
+    (2, 'Teacher', false, '2026-12', '\{"required": [\{"skill": "i\u{307}ngilizce", "months": 24}]}'),
+    (2, 'Engineer', true, '2026-12', '\{"required": [\{"skill": "go", "months": 24}]}')
     """,
   """
     insert into application (applicant_id, opening_id, history, assessment)
@@ -1045,7 +1062,7 @@ const lost_credit_rows: [Sql] = [
         'skills', array[skill]))),
       '\{"rules_version": 1, "verdict": "unqualified", "lacks": [], "required": [], "preferred": [],
       "preferred_score": 0.00, "required_months": 0.00, "months_short": 24.00}'
-    from unnest(array['ingilizce']) with ordinality as held (skill, id)
+    from unnest(array['ingilizce', 'go\u{2800}']) with ordinality as held (skill, id)
     """,
 ]
 
