@@ -30,6 +30,19 @@ test "nor does the kind or the number of the spaces between words" {
   }
 }
 
+// This asks the program what it can't see, so refusing names and matching them can't disagree.
+test "whatever is too invisible to be a name is ignored in one, or is a space" {
+  for code in 0x20..0xf_0000 {
+    c = Char.of(u32(code)) else continue
+    if Skill.read("{c}") is some(alone) and alone.is_visible() { continue }
+    expect skill_named("{c}Go{c}").key == "go"
+    expect skill_named("a {c}{c} b").key == "a b"
+
+    is_space = c.is_space() or c == '\u{2800}'
+    expect skill_named("a{c}b").key == if is_space { "a b" } else { "ab" }
+  }
+}
+
 // Each character that stands for a plain one. The full-width forms are in the order of ASCII.
 fn plain_forms() -> Map<Char, Char> {
   var forms = Map<Char, Char>()
