@@ -28,6 +28,7 @@
 11. An opening's `as_of` and the record of its revisions never change, and no applicant sees a
     revision's reason.
 12. An opening's counts are always the sizes of its three lists.
+13. Case, or a character that nobody can see, never costs me credit for a skill.
 
 ## Other rules
 - Recency is a window, as in "24 months within the last 60". Only the months inside it count, so one
@@ -66,8 +67,10 @@
   window has, or name a skill twice in one list. A skill may be both required and preferred. One
   skill's main, `also` and `related` names must all differ, but another skill may use them.
 - Beyond case, spaces and invisible characters, only these match another character: U+2010, U+2011
-  and U+2013 the hyphen, U+2018 and U+2019 the apostrophe, and U+FF01 to U+FF5E their ASCII forms.
-  Letters of different alphabets never match.
+  and U+2013 the hyphen, U+2018 and U+2019 the apostrophe, U+FF01 to U+FF5E their ASCII forms, and
+  İ, ı and an i with U+0307 the plain i. Letters of different alphabets never match.
+- In matching, the Braille blank and U+0085 are spaces, and the other control characters from U+007F to
+  U+009F are ignored. A skill with one below U+0020 is refused, unless that's white space at an end.
 - A new or edited job is refused if a skill has nothing visible in it, as it is for an empty one. So
   are new, tried or revised criteria. Control characters and the Braille blank aren't visible. Such a
   skill that's already saved still loads and is listed, but has to be taken out when its job is

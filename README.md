@@ -52,8 +52,11 @@ Ann has 18 months of Go, and half credit for the 5 months of Rust that don't ove
 - **Months.** A job covers the calendar months from `start` to `end`, both included. One with no
   `end` is still held. Skills are matched by name, ignoring case, invisible characters, and the kind
   and number of spaces. A non-breaking hyphen or an en dash is a hyphen, a curly apostrophe is a
-  straight one, and a full-width form, as in "Ｃ＋＋", is its plain one. Letters of different alphabets
-  stay different, even if they look alike, so "C++" with a Cyrillic С earns nothing toward "C++".
+  straight one, and a full-width form, as in "Ｃ＋＋", is its plain one. A name doesn't say its language,
+  so i, I, İ and ı all match, and **words that differ only by that dot are one skill,** as the Turkish
+  "kır" and "kir" are. The totals and the unmatched skills show a plain i. Other accents tell names
+  apart. So do letters of different alphabets, even if they look alike: "C++" with a Cyrillic С earns
+  nothing toward "C++".
 - **Credit.** A month earns 1 toward a skill if any job in it used that skill, or one of those in its
   `also`, such as "golang" for "go". Otherwise it earns the highest `percent` among the `related`
   skills that were used in it. Nothing is rounded, and findings keep the main name.
@@ -176,8 +179,8 @@ other code from changing criteria. The database checks such a change against the
 - They cover the three ways that src/access.stet offers to change applications: an applicant's, the
   upgrade's and a revision's. If a programmer adds another, it needs claims of its own.
 - They don't cover reading a request or writing its reply, and don't say that a request succeeds.
-- Which names are the same skill is only tested. REVIEWS.md has some that should match and don't: those
-  with a Turkish İ or ı, a control character or the Braille blank.
+- Which names are the same skill is only tested. That's done for every cased letter, by Turkish rules
+  as well as the usual ones, and for every invisible character.
 - An assessment is out of date if it wasn't saved with this build's `rules_version`, which a
   programmer has to raise when the rules change. A test of a fixed sample of assessments and names
   fails as a reminder, but only if the change shows in that sample.

@@ -38,7 +38,7 @@ pub Assessment is Json { is_saved = true }
 
 // Raise this with any change to what a history earns, including which names are one skill. The next
 // start then works out every saved assessment again.
-pub const rules_version = 1
+pub const rules_version = 2
 
 // An assessment as it's saved. The version is in the same JSON, and not in a column of its own, so
 // that a build which knows of no versions can't replace the one and leave the other.

@@ -257,7 +257,7 @@ test "the rules don't change without their version" {
   var earned = ""
   for code in 0x20..0x2_0000 {
     letter = Char.of(u32(code)) else continue
-    earned.add(skill_named("a{letter}b").key)
+    earned.add(Str(skill_named("a{letter}b").key))
   }
 
   var rng = random.new(1)
@@ -273,7 +273,7 @@ test "the rules don't change without their version" {
     earned.add(json.encode(assess(jobs, wanted, month("2026-12"))))
   }
 
-  expect (rules_version, codec.hex(sha256.sha256(earned)[..8])) == (1, "448eda2a61115adc")
+  expect (rules_version, codec.hex(sha256.sha256(earned)[..8])) == (2, "3d387f6e75630d90")
 }
 
 fn seeded_job(edit rng: random.Rng) -> Job {

@@ -2,7 +2,7 @@
 import format { Flat }
 import json { Json }
 import ./experience { Percent, Related }
-import ./skill { Skill }
+import ./skill { Skill, SkillKey }
 
 pub type MonthCount = Int where 1 <= it <= 1200, "must be 1 to 1200"
 pub type OtherNames = List<Skill> where it.size <= 20, "can't have more than 20 skills"
@@ -55,7 +55,7 @@ fn Need.check_visible(self, field: Str) {
 }
 
 // The key of every skill that's named anywhere.
-pub fn Criteria.keys(self) -> Set<Text> {
+pub fn Criteria.keys(self) -> Set<SkillKey> {
   Set.of(@needs().flat_map(need => need.skills()).map(skill => skill.key))
 }
 

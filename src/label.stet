@@ -9,5 +9,12 @@ fn is_label(text: Str) -> Bool {
     and not text.chars.any(c => Int(c) < 0x20)
 }
 
+// U+2800 is the blank in Braille.
+pub fn is_blank(c: Char) -> Bool { c.is_space() or c == '\u{2800}' }
+
+pub fn is_visible(c: Char) -> Bool {
+  not is_blank(c) and unicode.category(c) != :control and not unicode.is_default_ignorable(c)
+}
+
 expect is_label("Zoë O'Neil") and is_label("é".repeat(200))
 expect not is_label(each("", "  ", "two\nlines", "x".repeat(201)))

@@ -1344,16 +1344,18 @@ const last_builds_rows: [Sql] = [
     """,
 ]
 
-test "an opening that the last build saved is at revision 1, with its assessments as they were" {
+test "an opening that the last build saved is at revision 1, with its verdicts as they were" {
   test_db.run(
     main,
     database.Migrations.steps[..10],
     autostart: false,
     inserts: last_builds_rows,
     () => {
-      saved = test_db.rows("select submitted_at, history, assessment from application")
+      kept: Sql = "select submitted_at, history, verdict, required_months from application"
+      saved = test_db.rows(kept)
       start_and_wait()
-      expect saved == test_db.rows("select submitted_at, history, assessment from application")
+      expect saved == test_db.rows(kept)
+      expect_saved_assessments_are_earned()
       expect old_client("ann").get("/openings/1/application").int_at("revision") == 1
 
       max = old_client("max")

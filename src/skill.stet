@@ -4,7 +4,10 @@ import ./label { Label }
 
 // The name is what's shown and saved, in lower case and with no space around it. Two skills are the
 // same if their keys are, so a name that's pasted from a document matches one that's typed.
-pub type Skill { name: Text, pub readonly key: Text }
+pub type Skill { name: Text, pub readonly key: SkillKey }
+
+// What a skill is matched by. It's worked out from the name at each reading, and is never saved.
+pub type SkillKey = distinct Text
 
 pub Skill is Shown, FromText {
   misfit = "must be one line of 1 to 60 characters"
@@ -13,36 +16,27 @@ pub Skill is Shown, FromText {
 
   fn read(text: Str) -> Skill? {
     name = try Label.of(unicode.name_key(text))
-    if name.char_count() <= 60 { Skill { key: key_of(name), name } } else { none }
+    if name.char_count() <= 60 { Skill { key: SkillKey(key_of(name)), name } } else { none }
   }
 }
 
 // The same skill, under the one name that all of its spellings share.
-pub fn Skill.plain(self) -> Skill { Skill { name: @key, key: @key } }
+pub fn Skill.plain(self) -> Skill { Skill { name: Text(@key), key: @key } }
 
-pub fn Skill.is_visible(self) -> Bool { @key.chars.any(c => is_visible(c)) }
+pub fn Skill.is_visible(self) -> Bool { @key != "" }
 
 // Refuses a newly sent skill that has nothing visible in it, in the same words as an empty one.
 // `read` can't, since an earlier build saved such skills, and they still have to load.
 pub fn Skill.check_visible(self, field: Str) {
-  _ = error.check_field(
-    field,
-    @key.chars.first_where(c => is_visible(c)),
-    "must be one line of 1 to 60 characters",
-  )
-}
-
-// A key has already lost the other invisible characters. U+2800 is the blank in Braille.
-fn is_visible(c: Char) -> Bool {
-  not c.is_space() and unicode.category(c) != :control and c != '\u{2800}'
+  _ = error.check_field(field, Str(@key).chars.first(), "must be one line of 1 to 60 characters")
 }
 
 // Drops what can't be seen, and has one plain space between words, plain hyphens and apostrophes,
-// and no full-width forms of ASCII.
+// no full-width forms of ASCII, and one kind of i.
 fn key_of(name: Str) -> Text {
   var typed = ""
   for c in name.chars {
-    if c.is_space() {
+    if label.is_blank(c) {
       if not typed.ends_with(" ") { typed.push(' ') }
     } else if c is '\u{2010}' | '\u{2011}' | '\u{2013}' {
       typed.push('-')
@@ -50,14 +44,34 @@ fn key_of(name: Str) -> Text {
       typed.push('\'')
     } else if c is '\u{ff01}'..='\u{ff5e}' {
       typed.push(u8(Int(c) - 0xff01 + '!'))
-    } else if not unicode.is_default_ignorable(c) {
+    } else if c == 'ı' {
+      typed.push('i')
+    } else if label.is_visible(c) {
       typed.push_char(c)
     }
   }
 
+  if typed.contains(dot_above) { typed = without_dots_on_i(typed) }
+
   // A letter may now be able to join its accent, and a space may now be at an end.
   if typed == name { typed } else { unicode.name_key(typed) }
 }
+
+const dot_above: Str = "\u{307}"
+
+// In lower case, İ is an i and this dot. An accent below the letter comes between the two.
+fn without_dots_on_i(name: Str) -> Text {
+  var kept = "", is_on_i = false
+  for c in unicode.nfd(name).chars {
+    if is_on_i and "{c}" == dot_above { continue }
+    is_on_i = c == 'i' or (is_on_i and is_sorted_before_dot(c))
+    kept.push_char(c)
+  }
+
+  kept
+}
+
+fn is_sorted_before_dot(c: Char) -> Bool { unicode.nfd("{dot_above}{c}") == "{c}{dot_above}" }
 
 expect Skill.read(each("PostgreSQL", " postgresql\u{a0}"))
   == Skill { name: "postgresql", key: "postgresql" }

@@ -96,8 +96,24 @@ test "whatever else can be seen still tells two skills apart" {
   forms = plain_forms()
   for code in 0x21..0x2_0000 {
     seen = Char.of(u32(code)) else continue
-    if hidden.has(seen) or forms.has(seen) { continue }
-    expect skill_named("c{seen}").key == unicode.name_key("c{seen}")
+    if hidden.has(seen) or forms.has(seen) or code is 0x7f..=0x9f | 0x2800 { continue }
+    if seen is 'İ' | 'ı' { continue }
+    expect skill_named("c{seen}").key == SkillKey(unicode.name_key("c{seen}"))
+  }
+}
+
+expect skill_named(each("i", "I", "İ", "ı", "i\u{307}", "ı\u{307}", "İ\u{307}", "Ｉ\u{307}")).key
+  == "i"
+
+// No other accent is dropped, and nor is a dot that's on an accent or on another letter.
+test "only the dot on an i itself is ignored" {
+  for mark in chars_with("Mark") {
+    if mark == '\u{307}' or unicode.is_default_ignorable(mark) { continue }
+    expect skill_named("i{mark}").key == SkillKey(unicode.name_key("i{mark}"))
+  }
+
+  for name in ["í\u{307}", "iż", "ȧi", "j\u{307}", "i \u{307}"] {
+    expect skill_named(name).key == SkillKey(name)
   }
 }
 

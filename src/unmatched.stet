@@ -8,6 +8,7 @@ import server/verbs { Verbs }
 import ./access { Reviewer }
 import ./applications { WorkHistory }
 import ./openings
+import ./skill { SkillKey }
 
 pub fn add_routes(edit router: http.Router<Text>) {
   router.read("GET /openings/:id/unmatched-skills", list_unmatched)
@@ -26,7 +27,7 @@ fn list_unmatched(reviewer: Reviewer, paging: owned.Wanted<100>) -> Page<Unmatch
   var counts = Map<Text, Int>()
   db.each_batch<Sent>("select history from {access.applications_for(reviewer)}", batch => {
     for sent in batch {
-      for key in visible_keys(sent.history.value).difference(named) { counts.increment(key) }
+      for key in visible_keys(sent.history.value).difference(named) { counts.increment(Text(key)) }
     }
   })
 
@@ -38,8 +39,8 @@ fn list_unmatched(reviewer: Reviewer, paging: owned.Wanted<100>) -> Page<Unmatch
   db.page<Unmatched>(rows, "negated, skill", paging.page())
 }
 
-fn visible_keys(history: WorkHistory) -> Set<Text> {
-  var keys = Set<Text>()
+fn visible_keys(history: WorkHistory) -> Set<SkillKey> {
+  var keys = Set<SkillKey>()
   for job in history.jobs {
     for skill in job.skills {
       if skill.is_visible() { keys.add(skill.key) }
