@@ -1492,6 +1492,39 @@ test "only its own manager revises an opening, and gives a reason of 1 to 200 ch
   })
 }
 
+test "a reason with nothing visible gets the same refusal as an empty one" {
+  with_server(() => {
+    (max, _) = set_up_go_opening()
+    (saved, empty) = (revised_rows(), revise(max, 1, 1, go_or_golang, ""))
+    expect empty.status() == 400 and empty.contains("reason")
+    for blank in [" ", "\n", "\u{200b}", "\u{2800}"] {
+      expect revise(max, 1, 1, go_or_golang, blank).body == empty.body
+    }
+
+    expect saved == revised_rows()
+    expect revise(max, 1, 1, go_or_golang, " x ").status() == 200
+    expect max.get("/openings/1/revisions").text_at("items.1.reason") == " x "
+  })
+}
+
+test "a blank reason that's already on the record is still listed, with its time" {
+  with_server(() => {
+    max = add_account("max", "manager")
+    _ = post_opening(max)
+    with db.Pool = db.new_pool(), db.Db = test_db.of_scene() {
+      _ = db.execute(
+        "insert into opening_revision select id, 2, criteria, ' ', '2027-01-05 04:37:42Z' from opening"
+      )
+      _ = db.execute("update opening set revision = 2")
+    }
+
+    start_and_wait()
+    record = max.get("/openings/1/revisions")
+    expect record.text_at("items.1.reason") == " "
+    expect record.text_at("items.1.revised_at") == "2027-01-05T04:37:42.000Z"
+  })
+}
+
 test "an old opening counts a skill twice until it's revised, which it can't be to do so again" {
   test_db.run(main, database.Migrations.steps[..10], inserts: last_builds_rows, () => {
     max = old_client("max")
