@@ -44,8 +44,9 @@
 - Every manager, recruiter and admin gets every opening's `counts`, even if they can't read its lists.
 - An opening's criteria only change by a revision, which only its manager makes. A closed opening can
   be revised, but not reopened.
-- A revision may leave the criteria as they are, and still counts as one. Its reason is any text of 1
-  to 200 characters.
+- A revision may leave the criteria as they are, and still counts as one. Its reason is any text of up
+  to 200 characters with something visible in it, in the same sense as for a skill, and is kept as it was
+  sent. A blank one that's already on the record is still listed.
 - A list that's read a page at a time may have pages from before and after a revision.
 - An old opening that names one skill twice, as with "C++" and "Ｃ＋＋", counts it twice until its
   manager revises it. Tried or revised criteria can't do that.

@@ -125,7 +125,7 @@ most 100). A write may have an `idempotency-key` header, unless it makes a token
 | Applicant | `PUT`, `GET`, `DELETE /openings/:id/application` | Applies, shows their assessment, or withdraws |
 | Applicant | `GET /applications` | Lists their verdicts |
 | Manager | `POST /openings`, `POST /openings/:id/close` | Posts an opening, or closes their own |
-| The opening's manager | `POST /openings/:id/revisions` | Replaces its `criteria`, given a `reason` and the `revision` that's replaced |
+| The opening's manager | `POST /openings/:id/revisions` | Replaces its `criteria`, given a `reason` that isn't blank and the `revision` that's replaced |
 | Recruiter, or the opening's manager | `GET /openings/:id/qualified` | Ranks those who qualify |
 | The same | `GET /openings/:id/near-misses`, `…/unqualified` | Lists the others with their lacks, fewest months short first |
 | The same | `GET /openings/:id/applications/:applicant_id` | Shows a whole assessment, and the history behind it |
@@ -203,7 +203,7 @@ other code from changing criteria. The database checks such a change against the
 - That what's in the database agrees, by working out each saved assessment again from its rows.
 - That an upgrade changes no history or `submitted_at`, brings back no withdrawn application, and
   leaves alone what's up to date. It's tried with faults, with two copies, and beside new applications.
-- That a new skill with nothing visible in it is refused, and that a saved one still loads.
+- That a new skill or reason with nothing visible in it is refused, and that a saved one still loads.
 - Who may use each route, and that each account has just one token that works.
 - The order of jobs and of the totals by skill, and that those list each skill once.
 - Each size and range in NOTES.md, at its edge and one past it, and the limit on sign-ups.

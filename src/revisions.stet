@@ -12,6 +12,7 @@ import ./applications { WorkHistory }
 import ./assessment { Assessment, Verdict, assess }
 import ./criteria { Criteria, NewCriteria }
 import ./history { Start }
+import ./label
 import ./openings { Opening }
 import ./outcome { Change, Outcome }
 
@@ -70,7 +71,10 @@ fn try_criteria(reviewer: Reviewer, trial: Trial) -> Outcome {
 
 // ## Revising
 
-type Reason = Text where 1 <= it.char_count() <= 200, "must be 1 to 200 characters"
+// Blank ones are on the record from before this was checked, so a saved reason is any Text.
+type Reason = Text
+  where it.char_count() <= 200 and it.chars.any(c => label.is_visible(c)),
+    "must be 1 to 200 characters"
 
 // `revision` is the one that it replaces.
 data Correction is Json { criteria: NewCriteria, reason: Reason, revision: Int }
