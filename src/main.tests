@@ -1976,6 +1976,63 @@ test "whatever cuts a revision short, the criteria, assessments and record are a
   })
 }
 
+// A statement takes none of a scene's time. So this makes a revision of opening 1 last until the
+// scene has ended, by locking the opening's last application or, to stop it just before its end,
+// its key.
+fn during_a_long_revision(max: TestClient, is_ending: Bool, scene: concurrent fn()) {
+  var patient = test_db.of_scene()
+  patient.idle_transaction_timeout = none
+  with db.Pool = db.new_pool(), db.Db = patient {
+    _ = tasks.all(
+      () => db.transaction_no_retry(tx => {
+        _ = if is_ending {
+          tx.all<Int>("select id from opening where id = 1 for key share")
+        } else {
+          tx.all<Int>("select applicant_id from application order by 1 desc limit 1 for share")
+        }
+
+        wait(2s)
+        scene()
+      }),
+      () => {
+        wait(1s)
+        expect revise(max, 1, 1, go_or_golang).status() == 200
+      },
+    )
+  }
+}
+
+// Di has nothing to do with opening 1. Each of her requests has to succeed within a second.
+fn expect_no_wait_at(opening: Int, recruiter: TestClient) {
+  began = Clock.monotonic()
+  di = applied(opening, "di", [("2020-01", "2022-12", "go")])
+  expect di.delete("/openings/{opening}/application").status() == 204
+  expect recruiter.get("/openings/{opening}/qualified").status() == 200
+  expect Clock.monotonic() - began < 1s
+}
+
+test "a hundred people who wait for a revision hold up nobody else" {
+  set_time_limit(5m)
+  with_server(() => {
+    (max, rita) = (add_account("max", "manager"), add_account("rita", "recruiter"))
+    for _ in 0..2 { _ = post_opening(max, two_years_required("go")) }
+    crowd = List.filled_by(100, _ => applied(1, "ann", []))
+    (statuses, _) = tasks.all(
+      () => {
+        wait(2s)
+        tasks.map(crowd, ann => apply_to(ann, 1).status())
+      },
+      () => during_a_long_revision(max, false, () => {
+        wait(1s)
+        expect_no_wait_at(2, rita)
+      }),
+    )
+
+    expect statuses.all(status => status == 200)
+    expect test_db.rows("select revision, count(*) from application group by 1") == [["2", "100"]]
+  })
+}
+
 test "a copy that's upgrading undoes no revision" {
   set_time_limit(10m)
   with_server(() => {
