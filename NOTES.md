@@ -29,6 +29,8 @@
     revision's reason.
 12. An opening's counts are always the sizes of its three lists.
 13. Case, or a character that nobody can see, never costs me credit for a skill.
+14. One opening's revision, and the people who wait for it, never hold up anyone's signing up, work
+    history or applications to other openings.
 
 ## Other rules
 - Recency is a window, as in "24 months within the last 60". Only the months inside it count, so one

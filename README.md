@@ -106,8 +106,10 @@ The record of revisions shows which criteria stood and when, but not what anyone
 under them. No earlier assessment or history is kept, so that withdrawing really deletes an application.
 
 A trial or a revision of 3,000 ordinary applications takes under a second, and each of the largest
-histories can add most of another. Anyone who withdraws or applies again waits for a revision of that
-opening to end, and has to try again if that takes over 30 seconds.
+histories can add most of another. **Applying again, withdrawing and closing wait for a revision of that
+opening to end.** After 30 seconds they get 503, having changed nothing, and have to be sent again. A
+first application only waits for the revision's last step, so one may be accepted while a closing waits.
+Those who wait hold up nobody else.
 
 ## Routes
 Send a token as `Authorization: Bearer …`. The wrong role gets 403, and someone else's record gets
@@ -196,6 +198,8 @@ other code from changing criteria. The database checks such a change against the
 - That a revision does what its trial showed, and changes no history or `submitted_at`. That it's all
   or nothing, with faults, a kill, a rival revision, and people applying and withdrawing. That a reply
   which races it is from one revision, and that no applicant can tell its reason.
+- That nobody else is held up by those who wait for a revision, whatever they sent and even if there are
+  600 of them, and that they change nothing if they give up.
 - That an opening's `counts` are the sizes of its lists, and that no applicant is sent them. They aren't
   saved, but counted by the statement that reads the opening. They're compared with the same model
   after each step, and a page of 100 openings with 300 applications each has to come within a second.

@@ -4,19 +4,25 @@ import error
 import json { AsText, Json }
 import sql { Row }
 import server/db { Page, Tx }
-import server/http { Noted }
+import server/http { Response }
 import server/owned
+import server/row
 import server/verbs { Verbs }
 import ./access { Applicant }
 import ./assessment { Assessment, Verdict, assess }
 import ./history { Job }
 import ./openings { Opening }
+import ./turns { BeingRevised }
 
 pub fn add_routes(edit router: http.Router<Text>) {
   router.read("GET /applications", list_applications)
   router.query("GET /openings/:id/application", show_application)
-  router.change_then("PUT /openings/:id/application", apply, find_application)
-  router.change("DELETE /openings/:id/application", withdraw)
+  turns.add_route<Applicant>(edit router, "PUT /openings/:id/application", put_application)
+  turns.add_route<Applicant>(
+    edit router,
+    "DELETE /openings/:id/application",
+    call => turns.change<Applicant>(call, withdraw),
+  )
 }
 
 // The jobs as they were on applying, so that later edits can't part an assessment from its grounds.
@@ -47,16 +53,60 @@ fn show_application(applicant: Applicant, edit tx: Tx, id: Int) -> Application {
   error.found(find_application(applicant, edit tx, id))
 }
 
-// Applying again replaces the application with one from the work history as it is now. Returns the
-// opening's id, from which the reply is found.
-fn apply(applicant: Applicant, edit tx: Tx, id: Int) -> Noted<db.NoNote, Int> {
+type Call = http.Call<http.SignedIn<Text>>
+
+// No reply is kept for an idempotency key, so a repeat is shown the application as it is now.
+fn put_application(call: Call) -> Response {
+  reply = turns.change<Applicant>(call, apply) catch error.Error { cause: :already_done, .. } {
+    return show_again(call)
+  }
+
+  // An earlier build kept the opening's id as the reply.
+  if reply.is_repeat { show_again(call) } else { reply }
+}
+
+fn show_again(call: Call) -> Response {
+  (applicant, id) = (turns.admit<Applicant>(call), call.inputs<turns.InPath>().id)
+  found = db.snapshot(tx => find_application(applicant, edit tx, id)) else fail error.from_cause(
+    409,
+    "this was done, and there's no longer anything to show for it",
+    :already_done,
+    code: "already_done",
+  )
+
+  http.json(200, json.encode(found)).as_repeat()
+}
+
+// Applying again replaces the application with one from the work history as it is now.
+fn apply(applicant: Applicant, edit tx: Tx, id: Int) -> Response {
+  if has_to_wait(applicant, edit tx, id) { fail BeingRevised { opening_id: id } }
   opening = find_opening(edit tx, id)
   if not opening.is_open { fail error.conflict("the opening is closed", code: "closed") }
 
   history = current_history(applicant, edit tx)
   assessed = assess(history.jobs, opening.criteria.value, opening.as_of)
-  save(applicant, edit tx, id, opening.revision, history, assessed)
-  Noted { note: (), reply: id }
+  Receipt { applicant_id, submitted_at } =
+    save(applicant, edit tx, id, opening.revision, history, assessed)
+  http.json(200, json.encode(Application {
+    opening_id: id,
+    applicant_id,
+    submitted_at,
+    revision: opening.revision,
+    assessment: AsText(assessed),
+    history: AsText(history),
+  }))
+}
+
+// A revision has its opening's applications from the start, and only keeps out new ones at its end.
+fn has_to_wait(applicant: Applicant, edit tx: Tx, id: Int) -> Bool {
+  turns.has_reached(edit tx, id, :begun)
+    and tx.one<Bool>("select is_open from {access.openings()} where id = {id}") == true
+    and (has_applied(applicant, edit tx, id) or turns.has_reached(edit tx, id, :ending))
+}
+
+fn has_applied(applicant: Applicant, edit tx: Tx, id: Int) -> Bool {
+  applications = access.own_applications(applicant)
+  tx.one<Int>("select opening_id from {applications} where opening_id = {id}") is not none
 }
 
 // main.stet has the rule that ties these three together, whichever route calls them. A proof can't
@@ -71,6 +121,8 @@ fn current_history(applicant: Applicant, edit tx: Tx) -> WorkHistory {
   WorkHistory { jobs: tx.all<Job>("select * from {jobs} order by start_month, entry_order") }
 }
 
+data Receipt is Row { applicant_id: Int, submitted_at: Moment }
+
 fn save(
   applicant: Applicant,
   edit tx: Tx,
@@ -78,19 +130,25 @@ fn save(
   revision: Int,
   history: WorkHistory,
   assessed: Assessment,
-) {
-  tx.execute("""
+) -> Receipt {
+  row.required(tx.execute_one<Receipt>("""
     insert into {access.own_applications_to_change(applicant)}
       (opening_id, revision, history, assessment)
     values ({opening_id}, {revision}, {AsText(history)}, {assessed.stamped()})
     on conflict (applicant_id, opening_id) do update
     set revision = excluded.revision, history = excluded.history, assessment = excluded.assessment,
       submitted_at = now()
-    """)
+    returning applicant_id, submitted_at
+    """))
 }
 
 // This works even after the opening has closed.
-fn withdraw(applicant: Applicant, edit tx: Tx, id: Int) {
+fn withdraw(applicant: Applicant, edit tx: Tx, id: Int) -> Response {
+  if turns.has_reached(edit tx, id, :begun) and has_applied(applicant, edit tx, id) {
+    fail BeingRevised { opening_id: id }
+  }
+
   applications = access.own_applications_to_change(applicant)
   tx.must_change("delete from {applications} where opening_id = {id}")
+  http.empty(204)
 }

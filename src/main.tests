@@ -1873,8 +1873,7 @@ test "an application that races an edit and a withdrawal is whole, and on one li
 
     own = ann.get("/openings/{opening}/application")
     if own.status() == 404 {
-      // It's 409 already_done if the withdrawal came between saving and replying.
-      expect statuses == [200, 200, 204] or statuses == [409, 200, 204]
+      expect statuses == [200, 200, 204]
       expect lists == ["", "", ""]
     } else {
       is_edited = own.text_at("history.jobs.0.start") == "2020-01"
@@ -2133,14 +2132,15 @@ test "a write that waits for a revision is done once for its idempotency key" {
 
     // A repeat shows the application as it is now, and doesn't bring back one that's withdrawn.
     expect revise(max, 1, 2, go_or_golang).status() == 200
-    expect apply_to(keyed, 1).int_at("revision") == 3
+    repeat = apply_to(keyed, 1)
+    expect repeat.int_at("revision") == 3 and repeat.header("x-already-done") == "1"
     for _ in 0..2 {
       withdrawn = ann.with_header("idempotency-key", "w").delete("/openings/1/application")
       expect withdrawn.status() == 204
     }
 
     gone = apply_to(keyed, 1)
-    expect gone.status() == 409 and gone.contains("already_done")
+    expect gone.status() == 409 and gone.header("x-already-done") == "1"
   })
 }
 

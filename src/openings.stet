@@ -16,11 +16,16 @@ import ./criteria { Criteria, NewCriteria }
 import ./history { Start }
 import ./label { Label }
 import ./outcome { Counts }
+import ./turns
 
 pub fn add_routes(edit router: http.Router<Text>) {
   router.read("GET /openings", list_openings)
   router.read("GET /openings/:id", show_opening)
-  router.change("POST /openings/:id/close", close_opening)
+  turns.add_route<Manager>(
+    edit router,
+    "POST /openings/:id/close",
+    call => turns.change<Manager>(call, close_opening),
+  )
   router.with(http.Options { max_body }, group => group.change("POST /openings", post_opening))
 }
 
@@ -101,6 +106,13 @@ fn post_opening(manager: Manager, edit tx: Tx, new: NewOpening) -> Created<Openi
 }
 
 // Another manager's opening gets 404.
-fn close_opening(manager: Manager, edit tx: Tx, id: Int) {
-  tx.must_change("update {access.own_openings(manager)} set is_open = false where id = {id}")
+fn close_opening(manager: Manager, edit tx: Tx, id: Int) -> http.Response {
+  own = access.own_openings(manager)
+  if turns.has_reached(edit tx, id, :begun)
+      and tx.one<Int>("select id from {own} where id = {id}") is not none {
+    fail turns.BeingRevised { opening_id: id }
+  }
+
+  tx.must_change("update {own} set is_open = false where id = {id}")
+  http.empty(204)
 }

@@ -15,6 +15,7 @@ import ./history { Start }
 import ./label
 import ./openings { Opening }
 import ./outcome { Change, Outcome }
+import ./turns
 
 pub fn add_routes(edit router: http.Router<Text>) {
   router.read("GET /openings/:id/revisions", list_revisions)
@@ -81,23 +82,27 @@ data Correction is Json { criteria: NewCriteria, reason: Reason, revision: Int }
 
 // This is the one transaction that isn't serializable, since such a long one would lose to any
 // application that was sent meanwhile, each time that it was tried. It locks what it reads instead.
-// A request that waited for one of those locks is run again, and then sees the new criteria.
+// turns.stet has how other requests wait for it.
 fn post_revision(reviser: Reviser, correction: Correction) -> Outcome {
   correction.criteria.check_visible("criteria")
-  db.bulk_transaction(tx => revise(reviser, edit tx, correction))
+  turns.in_line("revisions of opening {reviser.reviewer.opening_id}", () => {
+    db.bulk_transaction(tx => revise(reviser, edit tx, correction))
+  })
 }
 
 fn revise(reviser: Reviser, edit tx: Tx, correction: Correction) -> Outcome {
+  turns.reach(edit tx, reviser.reviewer.opening_id, :begun)
   opening = lock_opening(reviser, edit tx)
   if opening.revision != correction.revision {
     fail error.conflict("that isn't the opening's present revision", code: "stale_revision")
   }
 
-  // People can go on applying during the first pass. Replacing the criteria makes any more wait for
-  // the commit, so the second pass finds all who are left.
+  // People can go on applying during the first pass. Any more then wait for the commit, so the
+  // second pass finds all who are left.
   revision = opening.revision + 1
   add_to_record(reviser, edit tx, revision, correction)
   earlier = reassess(reviser, edit tx, revision, correction.criteria, opening.as_of)
+  turns.reach(edit tx, reviser.reviewer.opening_id, :ending)
   replace_criteria(reviser, edit tx, revision, correction.criteria)
   later = reassess(reviser, edit tx, revision, correction.criteria, opening.as_of)
   outcome.summarize(revision, earlier + later)

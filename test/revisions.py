@@ -162,6 +162,23 @@ def ordinary_size():
     expect_all_at(2, new)
 
 
+# Twenty people apply again or withdraw at once, as the revision is sent and then as it runs.
+def with_a_crowd(revision, criteria, accounts):
+    def act(n, account):
+        time.sleep(0.1 * (n // 20))
+        if n % 2:
+            apply(account)
+        else:
+            call(account["token"], "DELETE", "/openings/1/application")
+            del histories[account["id"]]
+
+    with ThreadPoolExecutor(41) as pool:
+        revised = pool.submit(timed, 60, "POST", "/openings/1/revisions", correction(revision, criteria))
+        list(pool.map(act, range(40), [accounts.pop() for _ in range(40)]))
+    assert revised.result()["revision"] == revision + 1
+    expect_all_at(revision + 1, criteria)
+
+
 # The applicants don't pause until both revisions have been answered. Returns the winner's criteria.
 def race(revision, rivals, accounts):
     done = threading.Event()
@@ -229,22 +246,23 @@ try:
     with ThreadPoolExecutor(8) as pool:
         accounts = list(pool.map(apply_with_five_jobs, range(3000)))
     ordinary_size()
-    standing = race(2, [go(30, ["golang"]), go(36, ["rust"])], accounts)
+    with_a_crowd(2, go(26), accounts)
+    standing = race(3, [go(30, ["golang"]), go(36, ["rust"])], accounts)
 
     with ThreadPoolExecutor(2) as pool:
         list(pool.map(apply_with_the_largest_history, range(10)))
 
         # The largest histories make it last for seconds, so this is partway.
-        cut_short = pool.submit(call, manager, "POST", "/openings/1/revisions", correction(3, go(12)))
+        cut_short = pool.submit(call, manager, "POST", "/openings/1/revisions", correction(4, go(12)))
         time.sleep(0.5)
         server.kill()
         server.wait()
         assert cut_short.exception()
 
     server = start()
-    expect_all_at(3, standing)
-    race(3, [go(18, ["golang"]), go(20, ["rust"])], accounts)
-    with_the_largest_criteria(4)
+    expect_all_at(4, standing)
+    race(4, [go(18, ["golang"]), go(20, ["rust"])], accounts)
+    with_the_largest_criteria(5)
 finally:
     server.terminate()
     server.wait()
