@@ -199,7 +199,8 @@ other code from changing criteria. The database checks such a change against the
   or nothing, with faults, a kill, a rival revision, and people applying and withdrawing. That a reply
   which races it is from one revision, and that no applicant can tell its reason.
 - That nobody else is held up by those who wait for a revision, whatever they sent and even if there are
-  600 of them, and that they change nothing if they give up.
+  600 of them, and that they change nothing if they give up. slow/waiting.py, which the gate doesn't
+  run, times that on the built server, with the largest histories and criteria.
 - That an opening's `counts` are the sizes of its lists, and that no applicant is sent them. They aren't
   saved, but counted by the statement that reads the opening. They're compared with the same model
   after each step, and a page of 100 openings with 300 applications each has to come within a second.

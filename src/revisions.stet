@@ -1,4 +1,5 @@
 // The routes for correcting an opening's criteria, and for the record of those corrections.
+import cores
 import error
 import json { AsText, Json }
 import sql { Row }
@@ -43,8 +44,8 @@ fn find_opening(reviewer: Reviewer, edit tx: Tx) -> Opening {
 }
 
 // They're loaded one at a time, since a history can be over 1 MB.
-fn find_submission(reviewer: Reviewer, edit tx: Tx, applicant_id: Int) -> Submission {
-  row.required(tx.one<Submission>("""
+fn find_row<R: Row + Owned>(reviewer: Reviewer, edit tx: Tx, applicant_id: Int) -> R {
+  row.required(tx.one<R>("""
     select applicant_id, name, verdict, history from {access.applications_for(reviewer)}
     join {access.applicants_for(reviewer)} on account.id = applicant_id
     where applicant_id = {applicant_id}
@@ -60,7 +61,7 @@ fn try_criteria(reviewer: Reviewer, trial: Trial) -> Outcome {
   revision = db.long_snapshot(edit changes, (tx, found) => {
     opening = find_opening(reviewer, edit tx)
     for id in tx.all<Int>("select applicant_id from {access.applications_for(reviewer)}") {
-      sent = find_submission(reviewer, edit tx, id)
+      sent = find_row<Submission>(reviewer, edit tx, id)
       found.push(sent.change_to(assess(sent.history.value.jobs, trial.criteria, opening.as_of)))
     }
 
@@ -118,12 +119,27 @@ fn reassess(
   var changes = List<Change>()
   for id in lock_applications_before(reviser, edit tx, revision) {
     sent = find_submission(reviser.reviewer, edit tx, id)
-    assessed = assess(sent.history.value.jobs, wanted, as_of)
+    assessed = aside(() => assess(sent.history.value.jobs, wanted, as_of))
     save(reviser, edit tx, revision, sent, assessed)
     changes.push(sent.change_to(assessed))
   }
 
   changes
+}
+
+// Reading the largest history can take most of a second, and so can assessing it. So that's done on
+// a helper thread, unless they're all busy, while this core serves other requests.
+inline fn aside<R: Copy + Owned>(work: pure fn() -> R) -> R { cores.compute(work) else work() }
+
+data Unread is Row { name: Text, verdict: Verdict, history: Text }
+
+fn find_submission(reviewer: Reviewer, edit tx: Tx, applicant_id: Int) -> Submission {
+  Unread { name, verdict, history } = find_row<Unread>(reviewer, edit tx, applicant_id)
+  read = aside(() => json.decode_saved<WorkHistory>(history) catch _ {
+    panic("a saved history can be read")
+  })
+
+  Submission { applicant_id, name, verdict, history: AsText(read) }
 }
 
 // main.stet has the rules that tie these together. A proof can't see what a statement does, so keep
