@@ -2144,6 +2144,18 @@ test "a write that waits for a revision is done once for its idempotency key" {
   })
 }
 
+fn moment_at(reply: Reply, field: Str) -> Moment { json.decode<Moment>(reply.json_at(field)) }
+
+test "a revision is dated after someone who applied while it ran" {
+  with_server(() => {
+    (max, _) = set_up_go_opening()
+    ed = sign_up("ed")
+    during_a_long_revision(max, false, () => expect apply_to(ed, 1).int_at("revision") == 1)
+    expect moment_at(ed.get("/openings/1/application"), "submitted_at")
+      <= moment_at(max.get("/openings/1/revisions"), "items.1.revised_at")
+  })
+}
+
 test "a copy that's upgrading undoes no revision" {
   set_time_limit(10m)
   with_server(() => {
