@@ -4,6 +4,7 @@
 import json, os, random, subprocess, threading, time, urllib.error, urllib.request
 from collections import Counter
 from concurrent.futures import ThreadPoolExecutor
+from datetime import datetime
 
 ADMIN = "the-admin-token-for-this-script"
 VERDICTS = {"qualified": "qualified", "near_miss": "near-misses", "unqualified": "unqualified"}
@@ -89,6 +90,10 @@ def expect_all_at(revision, criteria):
     opening, record = call(manager, "GET", "/openings/1"), whole_list("/openings/1/revisions")
     assert opening["revision"] == len(record) == revision
     assert opening["criteria"] == record[-1]["criteria"]
+    for item in record[1:]:
+        revised_at = moment(item["revised_at"])
+        assert all(at <= revised_at if under < item["revision"] else at >= revised_at for under, at in answered)
+
     needs = criteria["required"][0]["months"]
     assert opening["criteria"]["required"][0]["months"] == needs
 
@@ -120,8 +125,17 @@ def new_applicant():
     return {**call(ADMIN, "POST", "/accounts", {"name": "ann", "role": "applicant"}), "jobs": []}
 
 
+def moment(text):
+    return datetime.fromisoformat(text.replace("Z", "+00:00"))
+
+
+# The revision and the time in each reply to an application.
+answered = []
+
+
 def apply(account):
-    call(account["token"], "PUT", "/openings/1/application")
+    reply = call(account["token"], "PUT", "/openings/1/application")
+    answered.append((reply["revision"], moment(reply["submitted_at"])))
     histories[account["id"]] = list(account["jobs"])
     return account
 
