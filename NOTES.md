@@ -31,6 +31,7 @@
 13. Case, or a character that nobody can see, never costs me credit for a skill.
 14. One opening's revision, and the people who wait for it, never hold up anyone's signing up, work
     history or applications to other openings.
+15. By the record's times, everyone who applied was answered under the criteria that stood then.
 
 ## Other rules
 - Recency is a window, as in "24 months within the last 60". Only the months inside it count, so one
@@ -49,6 +50,7 @@
 - A revision may leave the criteria as they are, and still counts as one. Its reason is any text of up
   to 200 characters with something visible in it, in the same sense as for a skill, and is kept as it was
   sent. A blank one that's already on the record is still listed.
+- A revision is dated as it ends. One that an earlier build made keeps the time at which it began.
 - A list that's read a page at a time may have pages from before and after a revision.
 - An old opening that names one skill twice, as with "C++" and "Ｃ＋＋", counts it twice until its
   manager revises it. Tried or revised criteria can't do that.

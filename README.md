@@ -104,6 +104,8 @@ present criteria and their own new assessment, but never a reason.
 
 The record of revisions shows which criteria stood and when, but not what anyone's assessment was
 under them. No earlier assessment or history is kept, so that withdrawing really deletes an application.
+A `revised_at` is no earlier than the `submitted_at` of any application that was accepted under the old
+criteria, and no later than that of any accepted under the new.
 
 A trial or a revision of 3,000 ordinary applications takes under a second, and each of the largest
 histories can add most of another. **Applying again, withdrawing and closing wait for a revision of that
@@ -161,13 +163,13 @@ after: `before` and `after` are exact, and `moves` has just those whose verdict 
 verdicts is only tested, and so is listing each move once and in order.
 
 **Proved** of every assessment that's saved, even by a route that's added later (the claims are in
-src/main.stet):
+src/main.stet and src/revisions.stet):
 - Applying saves the assessment that the applicant's own history earns, under the opening's present
   criteria and `as_of`. The opening was found open, and the history was read, in the same transaction.
 - An upgrade only replaces an assessment with the one that the application's saved history earns,
   under its own opening's criteria and `as_of`. The server doesn't listen until the upgrade has ended.
 - A revision only replaces an assessment with the one that the saved history earns, under the criteria
-  that it put on the record and the opening's `as_of`.
+  that it then puts on the record and the opening's `as_of`.
 
 **Proved** of the step in a revision that replaces the opening's criteria: it uses those that were put on
 the record, as the next revision, and only if the one that's named is the present one. No proof stops
@@ -198,6 +200,7 @@ other code from changing criteria. The database checks such a change against the
 - That a revision does what its trial showed, and changes no history or `submitted_at`. That it's all
   or nothing, with faults, a kill, a rival revision, and people applying and withdrawing. That a reply
   which races it is from one revision, and that no applicant can tell its reason.
+- That `revised_at` falls between the applications accepted before a revision and those after it.
 - That nobody else is held up by those who wait for a revision, whatever they sent and even if there are
   600 of them, and that they change nothing if they give up. slow/waiting.py, which the gate doesn't
   run, times that on the built server, with the largest histories and criteria.

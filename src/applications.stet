@@ -123,6 +123,7 @@ fn current_history(applicant: Applicant, edit tx: Tx) -> WorkHistory {
 
 data Receipt is Row { applicant_id: Int, submitted_at: Moment }
 
+// `now()` is when the transaction began, which may be before the revision that it then read.
 fn save(
   applicant: Applicant,
   edit tx: Tx,
@@ -133,11 +134,11 @@ fn save(
 ) -> Receipt {
   row.required(tx.execute_one<Receipt>("""
     insert into {access.own_applications_to_change(applicant)}
-      (opening_id, revision, history, assessment)
-    values ({opening_id}, {revision}, {AsText(history)}, {assessed.stamped()})
+      (opening_id, revision, history, assessment, submitted_at)
+    values ({opening_id}, {revision}, {AsText(history)}, {assessed.stamped()}, clock_timestamp())
     on conflict (applicant_id, opening_id) do update
     set revision = excluded.revision, history = excluded.history, assessment = excluded.assessment,
-      submitted_at = now()
+      submitted_at = excluded.submitted_at
     returning applicant_id, submitted_at
     """))
 }

@@ -19,6 +19,7 @@ import ./openings
 import ./reassessment
 import ./review
 import ./revisions
+import ./turns
 import ./unmatched
 
 // Every application that's sent has the assessment that its history earns, under the criteria and
@@ -61,18 +62,24 @@ claim never uses access.outdated_applications except [
 // No request is answered until that's done.
 claim before http.serve { reassessment.bring_up_to_date returned _ }
 
-// The only other write is a revision's. It gives an application what its saved history earns under
-// the criteria that were recorded for that revision, and the `as_of` of the opening that's locked.
-claim before revisions.save(_, _, revision, sent, assessed) inside revisions.revise {
-  revisions.find_submission returned sent and any revisions.lock_opening returned opening {
-    any revisions.add_to_record(_, _, recorded, correction) returned _ {
-      recorded == revision
-        and assessed == assess(sent.history.value.jobs, correction.criteria, opening.as_of)
-    }
-  }
+// The only other write is a revision's, to an application that it has read, before it's dated.
+// `revise` and `reassess` claim what the new assessment is.
+claim before revisions.save(_, _, _, sent, _) inside revisions.reassess {
+  revisions.find_submission returned sent
 }
 
-// Those are the criteria that the opening is given, and only in place of the revision that the
+claim before revisions.reassess inside revisions.revise { revisions.add_to_record never called }
+
+// A revision is only dated once it has shut out new applications, which all ask whether it has.
+claim before revisions.add_to_record(reviser, _, _, _) inside revisions.revise {
+  turns.reach(_, reviser.reviewer.opening_id, :ending) returned _
+}
+
+claim before applications.save(_, _, opening_id, _, _, _) inside db.change {
+  applications.has_to_wait(_, _, opening_id) returned false
+}
+
+// The opening is given the criteria on the record, and only in place of the revision that the
 // manager named.
 claim before revisions.replace_criteria(_, _, revision, wanted) inside revisions.revise {
   any revisions.lock_opening returned opening {

@@ -92,6 +92,21 @@ fn post_revision(reviser: Reviser, correction: Correction) -> Outcome {
 }
 
 fn revise(reviser: Reviser, edit tx: Tx, correction: Correction) -> Outcome {
+  // Applications are assessed under the correction's criteria, and the `as_of` of the opening
+  // that's locked. That same correction goes on the record, as the revision that they're marked
+  // with.
+  claim before reassess(_, _, revision, wanted, as_of) {
+    revision == correction.revision + 1
+      and wanted == correction.criteria
+      and any lock_opening returned opening { as_of == opening.as_of }
+  }
+
+  claim before add_to_record(_, _, revision, recorded) {
+    revision == correction.revision + 1 and recorded == correction
+  }
+
+  claim if succeeds { add_to_record returned _ and replace_criteria returned _ }
+
   turns.reach(edit tx, reviser.reviewer.opening_id, :begun)
   opening = lock_opening(reviser, edit tx)
   if opening.revision != correction.revision {
@@ -101,11 +116,13 @@ fn revise(reviser: Reviser, edit tx: Tx, correction: Correction) -> Outcome {
   // People can go on applying during the first pass. Any more then wait for the commit, so the
   // second pass finds all who are left.
   revision = opening.revision + 1
-  add_to_record(reviser, edit tx, revision, correction)
   earlier = reassess(reviser, edit tx, revision, correction.criteria, opening.as_of)
   turns.reach(edit tx, reviser.reviewer.opening_id, :ending)
-  replace_criteria(reviser, edit tx, revision, correction.criteria)
   later = reassess(reviser, edit tx, revision, correction.criteria, opening.as_of)
+
+  // It's dated last, when nobody can apply under the old criteria any more, or yet under the new.
+  add_to_record(reviser, edit tx, revision, correction)
+  replace_criteria(reviser, edit tx, revision, correction.criteria)
   outcome.summarize(revision, earlier + later)
 }
 
@@ -116,6 +133,10 @@ fn reassess(
   wanted: Criteria,
   as_of: Start,
 ) -> List<Change> {
+  claim before save(_, _, marked, sent, assessed) {
+    marked == revision and assessed == assess(sent.history.value.jobs, wanted, as_of)
+  }
+
   var changes = List<Change>()
   for id in lock_applications_before(reviser, edit tx, revision) {
     sent = find_submission(reviser.reviewer, edit tx, id)
@@ -142,10 +163,10 @@ fn find_submission(reviewer: Reviewer, edit tx: Tx, applicant_id: Int) -> Submis
   Submission { applicant_id, name, verdict, history: AsText(read) }
 }
 
-// main.stet has the rules that tie these together. A proof can't see what a statement does, so keep
-// each to its one statement.
+// The claims above and in main.stet tie these together. A proof can't see what a statement does, so
+// keep each to its one statement.
 
-// This makes another revision wait, or a closing, but not an application.
+// This keeps out another revision, or a closing, but not an application.
 fn lock_opening(reviser: Reviser, edit tx: Tx) -> Opening {
   rows = access.own_openings(reviser.manager)
   error.found(tx.find_for_update<Opening>(rows, reviser.reviewer.opening_id))
@@ -155,12 +176,11 @@ fn add_to_record(reviser: Reviser, edit tx: Tx, revision: Int, correction: Corre
   tx.execute("""
     insert into {access.own_revisions(reviser.manager, reviser.reviewer.opening_id)}
       (revision, criteria, reason, revised_at)
-    values ({revision}, {AsText(correction.criteria)}, {correction.reason}, now())
+    values ({revision}, {AsText(correction.criteria)}, {correction.reason}, clock_timestamp())
     """)
 }
 
-// The revision is part of the key that applications refer to, so this waits for any that are being
-// added, and keeps out the rest.
+// The revision is part of the key that applications refer to, so none can be left at the old one.
 fn replace_criteria(reviser: Reviser, edit tx: Tx, revision: Int, wanted: Criteria) {
   tx.must_change("""
     update {access.own_openings(reviser.manager)} set revision = {revision}, criteria = {AsText(wanted)}
