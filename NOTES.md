@@ -1,10 +1,7 @@
 # Notes
 
 ## Open questions about the spec
-- **Should applicants see an opening's `counts`?** The ticket that added them makes no exception, but
-  they'd break rule 5: if only Ann and Bo have applied, Bo takes away his own verdict and has hers. Among
-  more, he can watch which number rises as she applies. So applicants get no `counts`, unless the owner
-  relaxes that rule.
+None.
 
 ## Rules that must always hold
 1. A calendar month counts once toward a skill, however many of my jobs overlapped in it.
@@ -87,8 +84,8 @@
 - An admin has no route to applications, but can issue a token for any account but the first admin's.
 - An account has one token at a time.
 - Sizes: 100 jobs in a history, 50 skills in a job, 30 required and 30 preferred skills in an opening,
-  and 20 `also` and 20 related skills for each. A skill's name has up to 60 characters, and other
-  names and titles 200. Months are 1 to 1200, percents 1 to 99, and weights 1 to 100.
+  and 20 `also` and 20 related skills for each. A skill's name has up to 60 characters as it's
+  shown, and other names and titles 200. Months are 1 to 1200, percents 1 to 99, and weights 1 to 100.
 - A trial, a revision, the record and the unmatched skills each get 30 minutes and 1 GiB. The last needs
   about that much for a hundred or two of the largest histories, if they share no skill.
 - One account's requests aren't limited. That's left to a proxy.

@@ -113,6 +113,14 @@ opening to end.** After 30 seconds they get 503, having changed nothing, and hav
 first application only waits for the revision's last step, so one may be accepted while a closing waits.
 Those who wait hold up nobody else.
 
+## Limits
+- A skill's 60 characters are counted in its name as it's shown, where ß is ss. So 30 of ß fit, and 31
+  get 400.
+- Long trials may hold up other trials and the unmatched skills, even of other openings.
+- A few hundred of the largest histories may make an opening's unmatched skills answer 507.
+
+NOTES.md has the other sizes.
+
 ## Routes
 Send a token as `Authorization: Bearer …`. The wrong role gets 403, and someone else's record gets
 404. A list has its `items`, and a `next` to send as `?after=` if there are more than `?limit=` (at

@@ -1685,6 +1685,14 @@ test "names and jobs have their limits" {
   })
 }
 
+test "a skill's characters are counted in its name as it's shown" {
+  with_server(() => {
+    ann = sign_up("ann")
+    expect_limit(ann, "/jobs", three_years_of("$"), ["ß".repeat(30)], ["ß".repeat(31)])
+    expect ann.get("/jobs").text_at("items.0.skills.0") == "s".repeat(60)
+  })
+}
+
 fn opening_with(criteria: Str) -> Text { `{"title":"Engineer","criteria":{` + criteria + "}}" }
 
 test "an opening has its limits" {
