@@ -107,7 +107,7 @@ under them. No earlier assessment or history is kept, so that withdrawing really
 A `revised_at` is no earlier than the `submitted_at` of any application that was accepted under the old
 criteria, and no later than that of any accepted under the new.
 
-A trial or a revision of 3,000 ordinary applications takes under a second, and each of the largest
+A trial or a revision of 3,000 ordinary applications takes a second or two, and each of the largest
 histories can add most of another. **Applying again, withdrawing and closing wait for a revision of that
 opening to end.** After 30 seconds they get 503, having changed nothing, and have to be sent again. A
 first application only waits for the revision's last step, so one may be accepted while a closing waits.
