@@ -8,7 +8,8 @@ import server/access_test { Customer }
 import server/db { Schema }
 import server/request_search
 import server/scenarios {
-  Reply, TestClient, anonymous, as_user, becomes_true, day, kill, move_clock, start, wait,
+  Reply, TestClient, anonymous, as_user, becomes_true, checkpoint, day, kill, move_clock, start,
+  wait,
 }
 import server/test_db
 import server/two_worlds
@@ -1112,11 +1113,17 @@ test "whatever cuts an upgrade short, it's finished before any request is answer
     _ = set_up_old_applications()
     sent = submissions()
     kill()
+    since = checkpoint()
     simulate(() => {
       start([])
       wait(1s)
     })
 
+    // A start fails if it loses the database or is refused its port, and leaves the rest to the
+    // next.
+    may_fail =
+      since.was_logged("postgres can't be used") or since.was_logged("can't listen on port")
+    expect since.exit_codes().all(code => code == 0 or (code == 1 and may_fail))
     if anonymous().get("/healthz").end is not :status(_) { start_and_wait() }
     expect_saved_assessments_are_earned()
     expect sent == submissions()
