@@ -1,7 +1,6 @@
 // These tests run the real server beside an empty database, on a simulated network and clock. That
 // clock starts on 2027-03-01.
 import json
-import keys { FakeKeys }
 import sql
 import tasks
 import server/access_test { Customer }
@@ -14,28 +13,24 @@ import server/scenarios {
 import server/test_db
 import server/two_worlds
 import ./assessment { Assessment }
-import ./criteria { Criteria }
 import ./history { Job }
 import ./list_model { Action, Career, Lists, Person, Post }
 import ./samples
+import ./scenes/clients {
+  add_account, add_job, admin, applied, apply_to, backend_criteria, column, counts_at,
+  counts_seen_by, fields_of, go_or_golang, golang_outcome, id_of, job_json, new_opening, numbered,
+  post_opening, ranking, revise, rows_of, set_up_go_opening, sign_up, try_out, two_years_required,
+  unmatched_in, with_token,
+}
+import ./scenes/rows {
+  assess_as_an_earlier_build, expect_saved_assessments_are_earned, old_accounts, old_client,
+  revised_rows, row_versions, submissions,
+}
+import ./scenes/server { admin_token, start_and_wait, with_rows_from, with_server }
 
 with scenarios
 
-const admin_token: Str = "the admin's token for tests"
-
-// The test database accepts any client, so its password is empty.
-with Keys, KeyChecks =
-  FakeKeys.with_keys([("DATABASE_URL", "".bytes), ("ADMIN_TOKEN", admin_token.bytes)])
-
-fn with_server(scene: fn()) { test_db.run(main, database.Migrations.steps, scene) }
-
 // ## Accounts
-
-fn with_token(name: Str, token: Str) -> TestClient {
-  as_user(name).with_header("authorization", "Bearer {token}")
-}
-
-fn admin() -> TestClient { with_token("admin", admin_token) }
 
 test "only a real token signs anyone in" {
   with_server(() => {
@@ -44,18 +39,6 @@ test "only a real token signs anyone in" {
     expect with_token("eve", "a guess at the admin's token").get("/me").status() == 401
   })
 }
-
-fn sign_up(name: Str) -> TestClient {
-  reply = anonymous().post("/applicants", json.object().put("name", name).finish())
-  with_token(name, reply.text_at("token"))
-}
-
-fn add_account(name: Str, role: Str) -> TestClient {
-  reply = admin().post("/accounts", json.object().put("name", name).put("role", role).finish())
-  with_token(name, reply.text_at("token"))
-}
-
-fn id_of(client: TestClient) -> Int { client.get("/me").int_at("id") }
 
 test "whoever signs up is an applicant, and can't ask for more" {
   with_server(() => {
@@ -116,7 +99,7 @@ test "a token that an earlier build issued for the first admin stops working, an
       """,
   ]
 
-  test_db.run(main, database.Migrations.steps[..9], inserts: old_rows, () => {
+  with_rows_from(:with_a_stored_admin_token, old_rows, () => {
     expect signed_in_as(["the token for account 1", "the token for account 2"]) == [2]
   })
 }
@@ -144,23 +127,14 @@ test "every account has just one token that works, however tokens are replaced" 
     }
 
     kill()
-    Keys.put("ADMIN_TOKEN", "another token for the admin")
     tokens.push("another token for the admin")
-    start([])
+    start(["ADMIN_TOKEN=another token for the admin"])
     expect signed_in_as(tokens) == ids
     expect admin().get("/me").status() == 401
   })
 }
 
 // ## Work histories
-
-fn job_json(start: Str, end: Str, skills: Str) -> Text {
-  json.encode(samples.job(start, end, skills))
-}
-
-fn add_job(applicant: TestClient, start: Str, end: Str, skills: Str) -> Int {
-  applicant.post("/jobs", job_json(start, end, skills)).int_at("id")
-}
 
 test "an applicant's months are totaled for each skill, as their jobs change" {
   with_server(() => {
@@ -192,7 +166,7 @@ test "jobs are listed by start and then as entered, even those from before ids w
       """,
   ]
 
-  test_db.run(main, database.Migrations.steps[..6], inserts: old_rows, () => {
+  with_rows_from(:before_random_job_ids, old_rows, () => {
     ann = with_token("ann", admin().post("/accounts/2/token", "").text_at("token"))
     for skill in ["d", "e", "f", "g"] { _ = add_job(ann, "2025-01", "", skill) }
     _ = add_job(ann, "2024-12", "", "a")
@@ -276,18 +250,6 @@ test "a retry doesn't add a job twice, even if a reply is lost" {
 
 // ## Openings
 
-// 24 months of Go from 2022-04 on, with half credit for Rust, and 12 of SQL at any time.
-const backend_criteria: Str = """
-  \{"required": [
-    \{"skill": "Go", "months": 24, "within_months": 60, "related": [\{"skill": "Rust", "percent": 50}]},
-    \{"skill": "SQL", "months": 12}],
-  "preferred": [\{"skill": "Docker", "months": 12, "weight": 2}]}
-  """
-
-fn post_opening(manager: TestClient, criteria: Str = backend_criteria) -> Reply {
-  manager.post("/openings", `{"title":"Backend engineer","criteria":` + criteria + "}")
-}
-
 test "a manager posts an opening, which anyone who's signed in can read" {
   with_server(() => {
     posted = post_opening(add_account("max", "manager"))
@@ -352,20 +314,6 @@ test "the database refuses to change an opening's terms without a revision, or t
 }
 
 // ## Applications
-
-fn apply_to(applicant: TestClient, opening: Int) -> Reply {
-  applicant.put("/openings/{opening}/application", "")
-}
-
-// Signs someone up, enters their jobs, each as (start, end, skills), and applies.
-fn applied(opening: Int, name: Str, held: [(Str, Str, Str)]) -> TestClient {
-  applicant = sign_up(name)
-  for (start, end, skills) in held { _ = add_job(applicant, start, end, skills) }
-  expect apply_to(applicant, opening).status() == 200
-  applicant
-}
-
-fn new_opening() -> Int { post_opening(add_account("max", "manager")).int_at("id") }
 
 test "an applicant sees their own assessment, and no one else's" {
   with_server(() => {
@@ -447,10 +395,6 @@ fn three_years_of(skill: Str) -> Text {
   )
 }
 
-fn two_years_required(skill: Str) -> Text {
-  `{"required":[{"skill":"$","months":24}]}`.replace("$", skill)
-}
-
 test "a phone's punctuation earns the same as a keyboard's, but another alphabet doesn't" {
   (held, wanted, months) = each(
     ("Children\u{2019}s nursing", "children's nursing", "36.00"),
@@ -518,8 +462,6 @@ test "a skill spelled with a control character or the Braille blank earns its cr
   })
 }
 
-const go_or_golang: Str = `{"required":[{"skill":"go","months":24,"also":["golang"]}]}`
-
 test "another name is matched as any skill is, and leaves the applicant's own totals alone" {
   with_server(() => {
     opening = post_opening(add_account("max", "manager"), go_or_golang).int_at("id")
@@ -552,7 +494,7 @@ test "an opening that was saved with a full-width name and the plain one still t
       """,
   ]
 
-  test_db.run(main, database.Migrations.steps[..10], inserts: old_rows, () => {
+  with_rows_from(:before_revisions, old_rows, () => {
     ann = applied(1, "ann", [("2020-01", "2022-12", "C++")])
     expect ann.get("/openings/1").text_at("criteria.required.1.skill") == "ｃ＋＋"
     expect ann.get("/applications").text_at("items.0.verdict") == "qualified"
@@ -568,7 +510,7 @@ test "a job with a skill that can't be seen is refused, but one that's already s
       """,
   ]
 
-  test_db.run(main, database.Migrations.steps[..10], inserts: old_rows, () => {
+  with_rows_from(:before_revisions, old_rows, () => {
     ann = with_token("ann", admin().post("/accounts/2/token", "").text_at("token"))
     expect ann.post("/jobs", job_json("2020-01", "", "go \u{200b}")).status() == 400
     expect ann.get("/jobs").json_at("items.0.skills") == json.encode(["go", "\u{200b}"])
@@ -592,7 +534,7 @@ test "rows from when look-alike names were different skills still load, and now 
       """,
   ]
 
-  test_db.run(main, database.Migrations.steps, inserts: old_rows, () => {
+  with_rows_from(:before_rules_version_2, old_rows, () => {
     ann = with_token("ann", admin().post("/accounts/2/token", "").text_at("token"))
     expect ann.get("/jobs").int_at("items.0.skills.size") == 3
     expect ann.get("/openings/1").text_at("criteria.required.0.skill") == "big\u{a0}data"
@@ -634,25 +576,6 @@ test "a closed opening takes no application, but one can still be withdrawn" {
 
 // ## Review
 
-fn fields_of(list: json.Node, fields: [Str]) -> List<Text> {
-  list.items()
-    .map(item => fields.map(field => "{item.at(field).json()}").join(" ").replace("\"", ""))
-}
-
-// Some fields of each item of a list, which is read two to a page.
-fn rows_of(reviewer: TestClient, path: Str, fields: [Str]) -> List<Text> {
-  var rows = List<Text>(), after = ""
-  loop {
-    page = json.parse(reviewer.get("{path}?limit=2&after={after}").body)
-    rows.append(fields_of(page.at("items"), fields))
-    after = page.at("next").opt_text() else return rows
-  }
-}
-
-fn column(reviewer: TestClient, path: Str, field: Str) -> Text {
-  rows_of(reviewer, path, [field]).join(" ")
-}
-
 test "those who qualify are ranked by preferred skills and then by months, and ties share a rank" {
   with_server(() => {
     opening = new_opening()
@@ -673,11 +596,6 @@ test "those who qualify are ranked by preferred skills and then by months, and t
 
 const go_sql_and_docker: Str = `{"required":[{"skill":"go","months":24}],`
   + `"preferred":[{"skill":"sql","months":24},{"skill":"docker","months":24}]}`
-
-fn ranking(reviewer: TestClient, opening: Int) -> List<Text> {
-  fields = ["rank", "name", "preferred_score", "required_months"]
-  rows_of(reviewer, "/openings/{opening}/qualified", fields)
-}
 
 test "required months decide between preferred skills that are worth the same in all" {
   with_server(() => {
@@ -768,18 +686,6 @@ test "only recruiters and an opening's own manager read its applications" {
 
 // ## The lists as they change
 
-// Works out each saved assessment again, from nothing but the rows.
-fn expect_saved_assessments_are_earned() {
-  for row in test_db.rows("""
-    select history, criteria, as_of, assessment from application join opening on id = opening_id
-    """) {
-    [work, wanted, as_of, saved] = row.map(value => value else "") else panic("it has four columns")
-    jobs = json.decode<applications.WorkHistory>(work).jobs
-    expect json.decode<Assessment>(saved)
-      == assessment.assess(jobs, json.decode<Criteria>(wanted), samples.month(as_of))
-  }
-}
-
 fn criteria_of(post: Post) -> Text {
   """
     \{"required": [\{"skill": "go", "months": {post.go}}],
@@ -799,10 +705,6 @@ fn replace_jobs(applicant: TestClient, career: Career) {
   if career.docker > 0 {
     _ = add_job(applicant, starts[career.docker - 1], "", "docker")
   }
-}
-
-fn counts_at(reply: Reply, side: Str) -> List<Int> {
-  ["qualified", "near_miss", "unqualified"].map(verdict => reply.int_at("{side}.{verdict}"))
 }
 
 // Takes each action on the server and in the model, and then compares all six lists and counts.
@@ -934,44 +836,6 @@ test "a withdrawal between two pages makes nobody else go missing" {
 
 // ## Upgrades
 
-// Account 2 is a manager, and 3 to 5 are applicants.
-const old_accounts: Sql = """
-  insert into account (name, role, token_hash)
-  select name, role, sha256(('the token of ' || name)::bytea)
-  from (values ('max', 'manager'), ('ann', 'applicant'), ('bo', 'applicant'), ('cy', 'applicant'))
-    as people (name, role)
-  """
-
-fn old_client(name: Str) -> TestClient { with_token(name, "the token of {name}") }
-
-// `start` doesn't wait for the server to listen. This returns as soon as it answers anything.
-fn start_and_wait() {
-  start([])
-  expect becomes_true(1m, () => anonymous().get("/healthz").end is :status(_))
-}
-
-// What applicants sent, which no upgrade may change.
-fn submissions() -> List<List<Text?>> {
-  test_db.rows(
-    "select applicant_id, opening_id, submitted_at, history from application order by 1, 2"
-  )
-}
-
-// Each row's version in Postgres, which any write changes.
-fn row_versions() -> List<List<Text?>> {
-  test_db.rows("select ctid from application order by applicant_id, opening_id")
-}
-
-// Leaves each assessment as a build with other rules might have saved it.
-fn assess_as_an_earlier_build() {
-  with db.Pool = db.new_pool(), db.Db = test_db.of_scene() {
-    _ = db.execute("""
-      update application set assessment = '\{"verdict": "near_miss", "lacks": [], "required": [],
-        "preferred": [], "preferred_score": 0.07, "required_months": 7.00, "months_short": 0.07}'
-      """)
-  }
-}
-
 // Cy has withdrawn, Ann has deleted her jobs, and the opening has closed. The old assessments'
 // findings are left out.
 test "an upgrade ranks a closed opening again, from the histories that were sent to it" {
@@ -998,7 +862,7 @@ test "an upgrade ranks a closed opening again, from the histories that were sent
       """,
   ]
 
-  test_db.run(main, database.Migrations.steps[..10], autostart: false, inserts: old_rows, () => {
+  with_rows_from(:before_revisions, old_rows, autostart: false, () => {
     (max, ann, sent) = (old_client("max"), old_client("ann"), submissions())
     start_and_wait()
     expect ranking(max, 1) == ["1 ann 1.00 120.00", "2 bo 1.00 24.00"]
@@ -1034,7 +898,7 @@ test "an upgrade puts an applicant on the same list as one who sends that histor
       """,
   ]
 
-  test_db.run(main, database.Migrations.steps[..10], inserts: old_rows, () => {
+  with_rows_from(:before_revisions, old_rows, () => {
     (max, ann, bo) = (old_client("max"), old_client("ann"), old_client("bo"))
     expect ranking(max, 1) == ["1 ann 0.00 36.00"]
     expect column(max, "/openings/1/{each("near-misses", "unqualified")}", "name") == ""
@@ -1068,7 +932,7 @@ const lost_credit_rows: [Sql] = [
 ]
 
 test "an upgrade restores credit that was lost to how a skill was spelled, even in a closed opening" {
-  test_db.run(main, database.Migrations.steps, autostart: false, inserts: lost_credit_rows, () => {
+  with_rows_from(:before_rules_version_2, lost_credit_rows, autostart: false, () => {
     sent = submissions()
     start_and_wait()
     for opening in 1..=sent.size {
@@ -1089,7 +953,7 @@ test "saved criteria with one name spelled with two kinds of i still load, but c
       """,
   ]
 
-  test_db.run(main, database.Migrations.steps, inserts: old_rows, () => {
+  with_rows_from(:before_rules_version_2, old_rows, () => {
     (max, ann) = (old_client("max"), old_client("ann"))
     _ = add_job(ann, "2020-01", "2022-12", "yazılım YAZILIM")
     expect apply_to(ann, 1).json_at("assessment.required_months") == "36.00"
@@ -1171,23 +1035,6 @@ test "copies that upgrade together undo no withdrawal, and no application that's
 
 // ## What's being missed
 
-// Max's opening requires 24 months of Go. Ann, Bo and Cy have applied, and Di has withdrawn.
-// Returns Max and Ann.
-fn set_up_go_opening() -> (TestClient, TestClient) {
-  max = add_account("max", "manager")
-  expect post_opening(max, two_years_required("go")).int_at("id") == 1
-  ann = applied(1, "ann", [("2020-01", "2021-12", "GoLang"), ("2022-01", "2022-12", "golang")])
-  _ = applied(1, "bo", [("2020-01", "2021-06", "go"), ("2021-01", "2021-12", "golang")])
-  _ = applied(1, "cy", [("2020-01", "2022-06", "go docker")])
-  di = applied(1, "di", [("2020-01", "2022-12", "golang cobol")])
-  expect di.delete("/openings/1/application").status() == 204
-  (max, ann)
-}
-
-fn unmatched_in(reviewer: TestClient, opening: Int) -> List<Text> {
-  rows_of(reviewer, "/openings/{opening}/unmatched-skills", ["skill", "applicants"])
-}
-
 test "unmatched skills are counted once for each of the opening's saved histories" {
   with_server(() => {
     (max, ann) = set_up_go_opening()
@@ -1233,7 +1080,7 @@ test "a saved skill that can't be seen isn't listed as unmatched" {
       """,
   ]
 
-  test_db.run(main, database.Migrations.steps[..10], inserts: old_rows, () => {
+  with_rows_from(:before_revisions, old_rows, () => {
     max = old_client("max")
     opening = post_opening(max).int_at("id")
     expect apply_to(old_client("ann"), opening).int_at("history.jobs.0.skills.size") == 3
@@ -1242,28 +1089,6 @@ test "a saved skill that can't be seen isn't listed as unmatched" {
 }
 
 // ## Trials
-
-fn try_out(reviewer: TestClient, opening: Int, criteria: Str) -> Reply {
-  reviewer.post("/openings/{opening}/trial", `{"criteria":` + criteria + "}")
-}
-
-// All that a revision writes.
-fn revised_rows() -> List<List<List<Text?>>> {
-  [
-    test_db.rows("select * from opening order by id"),
-    test_db.rows("select * from opening_revision order by opening_id, revision"),
-    test_db.rows("select * from application order by applicant_id, opening_id"),
-  ]
-}
-
-// What `go_or_golang` does to the opening from `set_up_go_opening`.
-fn golang_outcome(revision: Int) -> Text {
-  "\{\"revision\":{revision},"
-    + `"before":{"qualified":1,"near_miss":1,"unqualified":1},`
-    + `"after":{"qualified":3,"near_miss":0,"unqualified":0},"moves":[`
-    + `{"applicant_id":3,"name":"ann","from":"unqualified","to":"qualified"},`
-    + `{"applicant_id":4,"name":"bo","from":"near_miss","to":"qualified"}]}`
-}
 
 test "a trial shows who would move, lowest id first, and saves nothing" {
   with_server(() => {
@@ -1352,27 +1177,21 @@ const last_builds_rows: [Sql] = [
 ]
 
 test "an opening that the last build saved is at revision 1, with its verdicts as they were" {
-  test_db.run(
-    main,
-    database.Migrations.steps[..10],
-    autostart: false,
-    inserts: last_builds_rows,
-    () => {
-      kept: Sql = "select submitted_at, history, verdict, required_months from application"
-      saved = test_db.rows(kept)
-      start_and_wait()
-      expect saved == test_db.rows(kept)
-      expect_saved_assessments_are_earned()
-      expect old_client("ann").get("/openings/1/application").int_at("revision") == 1
+  with_rows_from(:before_revisions, last_builds_rows, autostart: false, () => {
+    kept: Sql = "select submitted_at, history, verdict, required_months from application"
+    saved = test_db.rows(kept)
+    start_and_wait()
+    expect saved == test_db.rows(kept)
+    expect_saved_assessments_are_earned()
+    expect old_client("ann").get("/openings/1/application").int_at("revision") == 1
 
-      max = old_client("max")
-      opening = max.get("/openings/1")
-      expect opening.int_at("revision") == 1
-      expect counts_seen_by(max) == [1, 0, 0]
-      expect max.get("/openings/1/revisions").body
-        == `{"items":[{"revision":1,"criteria":` + opening.json_at("criteria") + "}]}"
-    },
-  )
+    max = old_client("max")
+    opening = max.get("/openings/1")
+    expect opening.int_at("revision") == 1
+    expect counts_seen_by(max) == [1, 0, 0]
+    expect max.get("/openings/1/revisions").body
+      == `{"items":[{"revision":1,"criteria":` + opening.json_at("criteria") + "}]}"
+  })
 }
 
 test "the database refuses to change the record, or to part an application from its revision" {
@@ -1410,19 +1229,6 @@ test "the database only lets criteria change to those recorded for the next revi
       ) succeeds
     }
   })
-}
-
-fn revise(
-  manager: TestClient,
-  opening: Int,
-  revision: Int,
-  criteria: Str,
-  reason: Str = "Ann wrote golang",
-) -> Reply {
-  manager.post(
-    "/openings/{opening}/revisions",
-    "\{\"revision\":{revision},\"reason\":{json.quote(reason)},\"criteria\":{criteria}}",
-  )
 }
 
 test "a revision assesses a closed opening's saved histories again, and goes on its record" {
@@ -1533,7 +1339,7 @@ test "a blank reason that's already on the record is still listed, with its time
 }
 
 test "an old opening counts a skill twice until it's revised, which it can't be to do so again" {
-  test_db.run(main, database.Migrations.steps[..10], inserts: last_builds_rows, () => {
+  with_rows_from(:before_revisions, last_builds_rows, () => {
     max = old_client("max")
     expect revise(max, 1, 1, max.get("/openings/1").json_at("criteria")).status() == 400
     expect ranking(max, 1) == ["1 ann 0.00 72.00"]
@@ -1546,13 +1352,6 @@ test "an old opening counts a skill twice until it's revised, which it can't be 
 
 fn counts_json(qualified: Int, near_miss: Int, unqualified: Int) -> Text {
   "\{\"qualified\":{qualified},\"near_miss\":{near_miss},\"unqualified\":{unqualified}}"
-}
-
-// The counts of the only opening, which both routes have to agree on.
-fn counts_seen_by(client: TestClient) -> List<Int> {
-  counts = counts_at(client.get("/openings/1"), "counts")
-  expect counts_at(client.get("/openings"), "items.0.counts") == counts
-  counts
 }
 
 test "counts follow applications, withdrawals and a revision, and are on every page of openings" {
@@ -1630,11 +1429,6 @@ test "an opening is read with counts by everyone but an applicant, and is posted
 
 // ## Limits
 // Each is tried at its edge, and one past it.
-
-// A JSON list of `count` items, in which each # is the item's number.
-fn numbered(item: Str, count: Int) -> Text {
-  "[{List.filled_by(count, n => item.replace("#", "{n}")).join(",")}]"
-}
 
 fn row_counts() -> List<List<Text?>> {
   test_db.rows(
