@@ -18,13 +18,15 @@ import ./list_model { Action, Career, Lists, Person, Post }
 import ./samples
 import ./scenes/clients {
   add_account, add_job, admin, applied, apply_to, backend_criteria, column, counts_at,
-  counts_seen_by, fields_of, go_or_golang, golang_outcome, id_of, job_json, new_opening, numbered,
-  post_opening, ranking, revise, rows_of, set_up_go_opening, sign_up, try_out, two_years_required,
-  unmatched_in, with_token,
+  counts_seen_by, delete_jobs, fields_of, go_or_golang, go_sql_and_docker, golang_outcome, id_of,
+  job_json, new_opening, numbered, post_opening, ranking, revise, rows_of, set_up_go_opening,
+  sign_up, try_out, two_years_required, unmatched_in, with_token,
 }
-import ./scenes/rows {
-  assess_as_an_earlier_build, expect_saved_assessments_are_earned, old_accounts, old_client,
-  revised_rows, row_versions, submissions,
+import ./scenes/old_rows {
+  assess_as_an_earlier_build, old_accounts, old_application, old_client, old_job, old_opening,
+}
+import ./scenes/saved_rows {
+  expect_saved_assessments_are_earned, revised_rows, row_versions, submissions,
 }
 import ./scenes/server { admin_token, start_and_wait, with_rows_from, with_server }
 
@@ -91,7 +93,7 @@ test "the first admin isn't told that their token was replaced while it still wo
 }
 
 test "a token that an earlier build issued for the first admin stops working, and no other does" {
-  old_rows: [Sql] = [
+  rows: [Sql] = [
     "update account set token_hash = sha256('the token for account 1')",
     """
       insert into account (name, role, token_hash)
@@ -99,7 +101,7 @@ test "a token that an earlier build issued for the first admin stops working, an
       """,
   ]
 
-  with_rows_from(:with_a_stored_admin_token, old_rows, () => {
+  with_rows_from(:with_a_stored_admin_token, rows, () => {
     expect signed_in_as(["the token for account 1", "the token for account 2"]) == [2]
   })
 }
@@ -146,7 +148,7 @@ test "an applicant's months are totaled for each skill, as their jobs change" {
     expect ann.get("/experience").json_at("skills")
       == `[{"skill":"sql","months":27.00},{"skill":"go","months":12.00}]`
 
-    expect ann.put("/jobs/{first}", job_json("2025-01", "2025-03", "sql")).status() == 200
+    expect ann.put("/jobs/{first}", job_json("2025-01", "2025-03", ["sql"])).status() == 200
     expect ann.get("/experience").json_at("skills") == `[{"skill":"sql","months":24.00}]`
 
     expect ann.delete("/jobs/{second}").status() == 204
@@ -158,19 +160,13 @@ test "an applicant's months are totaled for each skill, as their jobs change" {
 }
 
 test "jobs are listed by start and then as entered, even those from before ids were random" {
-  old_rows: [Sql] = [
-    "insert into account (name, role) values ('ann', 'applicant')",
-    """
-      insert into job (applicant_id, employer, title, start_month, skills)
-      values (2, 'Acme', 'Engineer', '2025-01', array['b']), (2, 'Acme', 'Engineer', '2025-01', array['c'])
-      """,
-  ]
+  rows: [Sql] = [old_accounts, old_job("2025-01", none, ["b"]), old_job("2025-01", none, ["c"])]
 
-  with_rows_from(:before_random_job_ids, old_rows, () => {
-    ann = with_token("ann", admin().post("/accounts/2/token", "").text_at("token"))
+  with_rows_from(:before_random_job_ids, rows, () => {
+    ann = old_client("ann")
     for skill in ["d", "e", "f", "g"] { _ = add_job(ann, "2025-01", "", skill) }
     _ = add_job(ann, "2024-12", "", "a")
-    expect ann.put("/jobs/1", job_json("2025-01", "2025-02", "b")).status() == 200
+    expect ann.put("/jobs/1", job_json("2025-01", "2025-02", ["b"])).status() == 200
 
     (listed, application) = (ann.get("/jobs"), apply_to(ann, new_opening()))
     for at, skill in ["a", "b", "c", "d", "e", "f", "g"] {
@@ -224,7 +220,7 @@ test "nobody else reaches an applicant's jobs" {
     id = add_job(ann, "2025-01", "", "go")
     expect bo.get("/jobs").int_at("items.size") == 0
     expect bo.get("/experience").int_at("skills.size") == 0
-    expect bo.put("/jobs/{id}", job_json("2025-01", "", "c")).status() == 404
+    expect bo.put("/jobs/{id}", job_json("2025-01", "", ["c"])).status() == 404
     expect bo.delete("/jobs/{id}").status() == 404
     expect add_account("rita", "recruiter").get("/jobs").status() == 403
   })
@@ -234,7 +230,7 @@ test "jobs that are added at once can't overfill a history" {
   with_server(() => {
     ann = sign_up("ann")
     for _ in 0..99 { _ = add_job(ann, "2025-01", "", "go") }
-    statuses = tasks.map_index(3, _ => ann.post("/jobs", job_json("2025-01", "", "c")).status())
+    statuses = tasks.map_index(3, _ => ann.post("/jobs", job_json("2025-01", "", ["c"])).status())
     expect statuses.sorted() == [201, 409, 409]
   })
 }
@@ -242,8 +238,8 @@ test "jobs that are added at once can't overfill a history" {
 test "a retry doesn't add a job twice, even if a reply is lost" {
   with_server(() => {
     ann = sign_up("ann").with_header("idempotency-key", "k")
-    _ = simulate(only: [:lost_reply], () => ann.post("/jobs", job_json("2025-01", "", "go")))
-    expect ann.post("/jobs", job_json("2025-01", "", "go")).status() == 201
+    _ = simulate(only: [:lost_reply], () => ann.post("/jobs", job_json("2025-01", "", ["go"])))
+    expect ann.post("/jobs", job_json("2025-01", "", ["go"])).status() == 201
     expect ann.get("/jobs").int_at("items.size") == 1
   })
 }
@@ -378,36 +374,12 @@ test "a skill that's pasted from a document earns the same as one that's typed" 
   with_server(() => {
     (max, ann) = (add_account("max", "manager"), sign_up("ann"))
     posted = post_opening(max, `{"required":[{"skill":"Machine learning","months":12}]}`)
-    job = `{"employer":"Acme","title":"Engineer","start":"2020-01","skills":["$"]}`
-    expect ann.post("/jobs", job.replace("$", pasted)).status() == 201
+    expect ann.post("/jobs", job_json("2020-01", "", [pasted])).status() == 201
     expect apply_to(ann, posted.int_at("id")).text_at("assessment.verdict") == "qualified"
 
-    expect ann.post("/jobs", job.replace("$", "machine learning")).status() == 201
+    expect ann.post("/jobs", job_json("2020-01", "", ["machine learning"])).status() == 201
     expect ann.get("/experience").json_at("skills")
       == `[{"skill":"machine learning","months":87.00}]`
-  })
-}
-
-fn three_years_of(skill: Str) -> Text {
-  `{"employer":"Acme","title":"Engineer","start":"2020-01","end":"2022-12","skills":["$"]}`.replace(
-    "$",
-    skill,
-  )
-}
-
-test "a phone's punctuation earns the same as a keyboard's, but another alphabet doesn't" {
-  (held, wanted, months) = each(
-    ("Children\u{2019}s nursing", "children's nursing", "36.00"),
-    ("scikit\u{2013}learn", "scikit-learn", "36.00"),
-    ("Ｃ＋＋", "C++", "36.00"),
-    ("\u{421}++", "C++", "0.00"),
-  )
-
-  with_server(() => {
-    (max, ann) = (add_account("max", "manager"), sign_up("ann"))
-    opening = post_opening(max, two_years_required(wanted)).int_at("id")
-    expect ann.post("/jobs", three_years_of(held)).status() == 201
-    expect apply_to(ann, opening).json_at("assessment.required_months") == months
   })
 }
 
@@ -415,9 +387,18 @@ test "a phone's punctuation earns the same as a keyboard's, but another alphabet
 fn earned_by(held: Str, wanted: Str) -> Text {
   (max, ann) = (add_account("max", "manager"), sign_up("ann"))
   opening = post_opening(max, two_years_required(wanted)).int_at("id")
-  expect ann.post("/jobs", three_years_of(held)).status() == 201
+  expect ann.post("/jobs", job_json("2020-01", "2022-12", [held])).status() == 201
   reply = apply_to(ann, opening)
   "{reply.text_at("assessment.verdict")} {reply.json_at("assessment.required_months")}"
+}
+
+test "a phone's punctuation earns the same as a keyboard's, but another alphabet doesn't" {
+  with_server(() => {
+    expect earned_by("Children\u{2019}s nursing", "children's nursing") == "qualified 36.00"
+    expect earned_by("scikit\u{2013}learn", "scikit-learn") == "qualified 36.00"
+    expect earned_by("Ｃ＋＋", "C++") == "qualified 36.00"
+    expect earned_by("\u{421}++", "C++") == "unqualified 0.00"
+  })
 }
 
 test "a skill spelled with any i earns the same, but other accents matter" {
@@ -456,8 +437,8 @@ test "a skill spelled with a control character or the Braille blank earns its cr
       expect earned_by(held, "SQL Server") == "qualified 36.00"
     }
 
-    for refused in [`Go\u0001`, `\u2800`] {
-      expect sign_up("bo").post("/jobs", three_years_of(refused)).status() == 400
+    for refused in ["Go\u{1}", "\u{2800}"] {
+      expect sign_up("bo").post("/jobs", job_json("2020-01", "2022-12", [refused])).status() == 400
     }
   })
 }
@@ -484,17 +465,13 @@ test "a full-width name is totaled with the plain one, and can't be required bes
   })
 }
 
-test "an opening that was saved with a full-width name and the plain one still takes applications" {
-  old_rows: [Sql] = [
-    "insert into account (name, role) values ('max', 'manager')",
-    """
-      insert into opening (manager_id, title, as_of, criteria)
-      values (2, 'Engineer', '2027-03',
-        '\{"required": [\{"skill": "c++", "months": 24}, \{"skill": "ｃ＋＋", "months": 24}]}')
-      """,
-  ]
+const one_skill_twice: Str =
+  `{"required":[{"skill":"c++","months":24},{"skill":"ｃ＋＋","months":24}]}`
 
-  with_rows_from(:before_revisions, old_rows, () => {
+test "an opening that was saved with a full-width name and the plain one still takes applications" {
+  rows: [Sql] = [old_accounts, old_opening("2027-03", one_skill_twice)]
+
+  with_rows_from(:before_revisions, rows, () => {
     ann = applied(1, "ann", [("2020-01", "2022-12", "C++")])
     expect ann.get("/openings/1").text_at("criteria.required.1.skill") == "ｃ＋＋"
     expect ann.get("/applications").text_at("items.0.verdict") == "qualified"
@@ -502,17 +479,11 @@ test "an opening that was saved with a full-width name and the plain one still t
 }
 
 test "a job with a skill that can't be seen is refused, but one that's already saved still counts" {
-  old_rows: [Sql] = [
-    "insert into account (name, role) values ('ann', 'applicant')",
-    """
-      insert into job (applicant_id, employer, title, start_month, end_month, skills)
-      values (2, 'Acme', 'Engineer', '2020-01', '2022-12', array['go', '\u{200b}'])
-      """,
-  ]
+  rows: [Sql] = [old_accounts, old_job("2020-01", "2022-12", ["go", "\u{200b}"])]
 
-  with_rows_from(:before_revisions, old_rows, () => {
-    ann = with_token("ann", admin().post("/accounts/2/token", "").text_at("token"))
-    expect ann.post("/jobs", job_json("2020-01", "", "go \u{200b}")).status() == 400
+  with_rows_from(:before_revisions, rows, () => {
+    ann = old_client("ann")
+    expect ann.post("/jobs", job_json("2020-01", "", ["go", "\u{200b}"])).status() == 400
     expect ann.get("/jobs").json_at("items.0.skills") == json.encode(["go", "\u{200b}"])
 
     opening = post_opening(add_account("max", "manager"), two_years_required("go")).int_at("id")
@@ -521,21 +492,17 @@ test "a job with a skill that can't be seen is refused, but one that's already s
 }
 
 test "rows from when look-alike names were different skills still load, and now match" {
-  old_rows: [Sql] = [
-    "insert into account (name, role) values ('ann', 'applicant'), ('max', 'manager')",
-    """
-      insert into job (applicant_id, employer, title, start_month, skills)
-      values (2, 'Acme', 'Engineer', '2025-01', array['big  data', '\u{200b}', 'a\u{2028}b'])
-      """,
-    """
-      insert into opening (manager_id, title, as_of, criteria)
-      values (3, 'Engineer', '2027-03', '\{"required": [\{"skill": "big\u{a0}data", "months": 12,
-        "related": [\{"skill": "big data", "percent": 50}]}]}')
-      """,
+  rows: [Sql] = [
+    old_accounts,
+    old_job("2025-01", none, ["big  data", "\u{200b}", "a\u{2028}b"]),
+    old_opening(
+      "2027-03",
+      `{"required":[{"skill":"big\u00a0data","months":12,"related":[{"skill":"big data","percent":50}]}]}`,
+    ),
   ]
 
-  with_rows_from(:before_rules_version_2, old_rows, () => {
-    ann = with_token("ann", admin().post("/accounts/2/token", "").text_at("token"))
+  with_rows_from(:before_rules_version_2, rows, () => {
+    ann = old_client("ann")
     expect ann.get("/jobs").int_at("items.0.skills.size") == 3
     expect ann.get("/openings/1").text_at("criteria.required.0.skill") == "big\u{a0}data"
     expect apply_to(ann, 1).json_at("assessment.required_months") == "27.00"
@@ -593,9 +560,6 @@ test "those who qualify are ranked by preferred skills and then by months, and t
     expect column(rita, path, "preferred_score") == "2.00 0.16 0.00 0.00 0.00 0.00"
   })
 }
-
-const go_sql_and_docker: Str = `{"required":[{"skill":"go","months":24}],`
-  + `"preferred":[{"skill":"sql","months":24},{"skill":"docker","months":24}]}`
 
 test "required months decide between preferred skills that are worth the same in all" {
   with_server(() => {
@@ -695,11 +659,7 @@ fn criteria_of(post: Post) -> Text {
 }
 
 fn replace_jobs(applicant: TestClient, career: Career) {
-  listed = applicant.get("/jobs")
-  for at in 0..listed.int_at("items.size") {
-    expect applicant.delete("/jobs/{listed.int_at("items.{at}.id")}").status() == 204
-  }
-
+  delete_jobs(applicant)
   starts = ["2027-03", "2027-02", "2027-01", "2026-12", "2026-11", "2026-10"]
   if career.go > 0 { _ = add_job(applicant, starts[career.go - 1], "", "go") }
   if career.docker > 0 {
@@ -836,33 +796,30 @@ test "a withdrawal between two pages makes nobody else go missing" {
 
 // ## Upgrades
 
-// Cy has withdrawn, Ann has deleted her jobs, and the opening has closed. The old assessments'
-// findings are left out.
+// Cy has withdrawn, Ann has deleted her jobs, and the opening has closed.
 test "an upgrade ranks a closed opening again, from the histories that were sent to it" {
-  old_rows: [Sql] = [
+  rows: [Sql] = [
     old_accounts,
-    """
-      insert into opening (manager_id, title, is_open, as_of, criteria)
-      values (2, 'Engineer', false, '2026-12', '\{"required": [\{"skill": "go", "months": 24}],
-        "preferred": [\{"skill": "sql", "months": 24}, \{"skill": "docker", "months": 24}]}')
-      """,
-    """
-      insert into application (applicant_id, opening_id, submitted_at, history, assessment) values
-      (3, 1, '2026-12-05 10:00:00.123456Z', '\{"jobs": [
-        \{"employer": "Acme", "title": "Engineer", "start": "2017-01", "skills": ["go"]},
-        \{"employer": "Acme", "title": "Engineer", "start": "2025-09", "skills": ["docker"]},
-        \{"employer": "Acme", "title": "Engineer", "start": "2026-05", "skills": ["sql"]}]}',
-        '\{"verdict": "qualified", "lacks": [], "required": [], "preferred": [],
-        "preferred_score": 0.99, "required_months": 120.00, "months_short": 0.00}'),
-      (4, 1, '2026-12-06 10:00:00Z', '\{"jobs": [
-        \{"employer": "Acme", "title": "Engineer", "start": "2025-01", "skills": ["go"]},
-        \{"employer": "Acme", "title": "Engineer", "start": "2026-01", "skills": ["sql", "docker"]}]}',
-        '\{"verdict": "qualified", "lacks": [], "required": [], "preferred": [],
-        "preferred_score": 1.00, "required_months": 24.00, "months_short": 0.00}')
-      """,
+    old_opening("2026-12", go_sql_and_docker, is_open: false),
+    old_application(
+      "ann",
+      1,
+      [
+        job_json("2017-01", "", ["go"]),
+        job_json("2025-09", "", ["docker"]),
+        job_json("2026-05", "", ["sql"]),
+      ],
+      `"verdict":"qualified","preferred_score":0.99,"required_months":120.00,"months_short":0.00`,
+    ),
+    old_application(
+      "bo",
+      1,
+      [job_json("2025-01", "", ["go"]), job_json("2026-01", "", ["sql", "docker"])],
+      `"verdict":"qualified","preferred_score":1.00,"required_months":24.00,"months_short":0.00`,
+    ),
   ]
 
-  with_rows_from(:before_revisions, old_rows, autostart: false, () => {
+  with_rows_from(:before_revisions, rows, autostart: false, () => {
     (max, ann, sent) = (old_client("max"), old_client("ann"), submissions())
     start_and_wait()
     expect ranking(max, 1) == ["1 ann 1.00 120.00", "2 bo 1.00 24.00"]
@@ -882,30 +839,24 @@ test "an upgrade ranks a closed opening again, from the histories that were sent
   })
 }
 
+const no_credit: Str =
+  `"verdict":"unqualified","preferred_score":0.00,"required_months":0.00,"months_short":24.00`
+
 test "an upgrade puts an applicant on the same list as one who sends that history afterwards" {
-  old_rows: [Sql] = [
+  rows: [Sql] = [
     old_accounts,
-    """
-      insert into opening (manager_id, title, as_of, criteria)
-      values (2, 'Engineer', '2026-12', '\{"required": [\{"skill": "machine learning", "months": 24}]}')
-      """,
-    """
-      insert into application (applicant_id, opening_id, history, assessment)
-      values (3, 1, '\{"jobs": [\{"employer": "Acme", "title": "Engineer", "start": "2020-01",
-        "end": "2022-12", "skills": ["machine  learning"]}]}',
-        '\{"verdict": "unqualified", "lacks": [], "required": [], "preferred": [],
-        "preferred_score": 0.00, "required_months": 0.00, "months_short": 24.00}')
-      """,
+    old_opening("2026-12", two_years_required("machine learning")),
+    old_application("ann", 1, [job_json("2020-01", "2022-12", ["machine  learning"])], no_credit),
   ]
 
-  with_rows_from(:before_revisions, old_rows, () => {
+  with_rows_from(:before_revisions, rows, () => {
     (max, ann, bo) = (old_client("max"), old_client("ann"), old_client("bo"))
     expect ranking(max, 1) == ["1 ann 0.00 36.00"]
     expect column(max, "/openings/1/{each("near-misses", "unqualified")}", "name") == ""
     expect counts_seen_by(max) == [1, 0, 0]
     expect ann.get("/applications").text_at("items.0.verdict") == "qualified"
 
-    expect bo.post("/jobs", three_years_of("machine  learning")).status() == 201
+    expect bo.post("/jobs", job_json("2020-01", "2022-12", ["machine  learning"])).status() == 201
     expect apply_to(bo, 1).json_at("assessment")
       == ann.get("/openings/1/application").json_at("assessment")
     expect ranking(max, 1) == ["1 bo 0.00 36.00", "1 ann 0.00 36.00"]
@@ -913,29 +864,20 @@ test "an upgrade puts an applicant on the same list as one who sends that histor
 }
 
 // The first rules gave Ann nothing for her three years of each opening's skill.
-const lost_credit_rows: [Sql] = [
-  old_accounts,
-  """
-    insert into opening (manager_id, title, is_open, as_of, criteria) values
-    (2, 'Teacher', false, '2026-12', '\{"required": [\{"skill": "i\u{307}ngilizce", "months": 24}]}'),
-    (2, 'Engineer', true, '2026-12', '\{"required": [\{"skill": "go", "months": 24}]}')
-    """,
-  """
-    insert into application (applicant_id, opening_id, history, assessment)
-    select 3, id, jsonb_build_object('jobs', jsonb_build_array(jsonb_build_object(
-        'employer', 'Acme', 'title', 'Engineer', 'start', '2020-01', 'end', '2022-12',
-        'skills', array[skill]))),
-      '\{"rules_version": 1, "verdict": "unqualified", "lacks": [], "required": [], "preferred": [],
-      "preferred_score": 0.00, "required_months": 0.00, "months_short": 24.00}'
-    from unnest(array['ingilizce', 'go\u{2800}']) with ordinality as held (skill, id)
-    """,
-]
-
 test "an upgrade restores credit that was lost to how a skill was spelled, even in a closed opening" {
-  with_rows_from(:before_rules_version_2, lost_credit_rows, autostart: false, () => {
+  results = `"rules_version":1,` + no_credit
+  rows: [Sql] = [
+    old_accounts,
+    old_opening("2026-12", two_years_required("i\u{307}ngilizce"), is_open: false),
+    old_opening("2026-12", two_years_required("go")),
+    old_application("ann", 1, [job_json("2020-01", "2022-12", ["ingilizce"])], results),
+    old_application("ann", 2, [job_json("2020-01", "2022-12", ["go\u{2800}"])], results),
+  ]
+
+  with_rows_from(:before_rules_version_2, rows, autostart: false, () => {
     sent = submissions()
     start_and_wait()
-    for opening in 1..=sent.size {
+    for opening in [1, 2] {
       expect ranking(old_client("max"), opening) == ["1 ann 0.00 36.00"]
       expect old_client("ann").get("/openings/{opening}/application").int_at("revision") == 1
     }
@@ -945,15 +887,12 @@ test "an upgrade restores credit that was lost to how a skill was spelled, even 
 }
 
 test "saved criteria with one name spelled with two kinds of i still load, but can't be posted anew" {
-  old_rows: [Sql] = [
+  rows: [Sql] = [
     old_accounts,
-    """
-      insert into opening (manager_id, title, as_of, criteria) values (2, 'Engineer', '2026-12',
-        '\{"required": [\{"skill": "yazılım", "months": 24, "also": ["yazilim"]}]}')
-      """,
+    old_opening("2026-12", `{"required":[{"skill":"yazılım","months":24,"also":["yazilim"]}]}`),
   ]
 
-  with_rows_from(:before_rules_version_2, old_rows, () => {
+  with_rows_from(:before_rules_version_2, rows, () => {
     (max, ann) = (old_client("max"), old_client("ann"))
     _ = add_job(ann, "2020-01", "2022-12", "yazılım YAZILIM")
     expect apply_to(ann, 1).json_at("assessment.required_months") == "36.00"
@@ -1072,15 +1011,9 @@ test "unmatched skills have their plain names, and are paged by count and then b
 }
 
 test "a saved skill that can't be seen isn't listed as unmatched" {
-  old_rows: [Sql] = [
-    old_accounts,
-    """
-      insert into job (applicant_id, employer, title, start_month, skills)
-      values (3, 'Acme', 'Engineer', '2020-01', array['c', '\u{200b}', '\u{2800}'])
-      """,
-  ]
+  rows: [Sql] = [old_accounts, old_job("2020-01", none, ["c", "\u{200b}", "\u{2800}"])]
 
-  with_rows_from(:before_revisions, old_rows, () => {
+  with_rows_from(:before_revisions, rows, () => {
     max = old_client("max")
     opening = post_opening(max).int_at("id")
     expect apply_to(old_client("ann"), opening).int_at("history.jobs.0.skills.size") == 3
@@ -1159,25 +1092,23 @@ test "a new opening is at revision 1, with its criteria as the whole of its reco
   })
 }
 
-// It names one skill twice, so Ann's 36 months count twice.
-const last_builds_rows: [Sql] = [
-  old_accounts,
-  """
-    insert into opening (manager_id, title, as_of, criteria)
-    values (2, 'Engineer', '2026-12',
-      '\{"required": [\{"skill": "c++", "months": 24}, \{"skill": "ｃ＋＋", "months": 24}]}')
-    """,
-  """
-    insert into application (applicant_id, opening_id, history, assessment)
-    values (3, 1, '\{"jobs": [\{"employer": "Acme", "title": "Engineer", "start": "2020-01",
-      "end": "2022-12", "skills": ["c++"]}]}',
-      '\{"rules_version": 1, "verdict": "qualified", "lacks": [], "required": [], "preferred": [],
-      "preferred_score": 0.00, "required_months": 72.00, "months_short": 0.00}')
-    """,
-]
+// Ann's 36 months count twice.
+fn rows_with_one_skill_twice() -> List<Sql> {
+  [
+    old_accounts,
+    old_opening("2026-12", one_skill_twice),
+    old_application(
+      "ann",
+      1,
+      [job_json("2020-01", "2022-12", ["c++"])],
+      `"rules_version":1,"verdict":"qualified","preferred_score":0.00,`
+        + `"required_months":72.00,"months_short":0.00`,
+    ),
+  ]
+}
 
-test "an opening that the last build saved is at revision 1, with its verdicts as they were" {
-  with_rows_from(:before_revisions, last_builds_rows, autostart: false, () => {
+test "an opening from before revisions is at revision 1, with its verdicts as they were" {
+  with_rows_from(:before_revisions, rows_with_one_skill_twice(), autostart: false, () => {
     kept: Sql = "select submitted_at, history, verdict, required_months from application"
     saved = test_db.rows(kept)
     start_and_wait()
@@ -1235,7 +1166,7 @@ test "a revision assesses a closed opening's saved histories again, and goes on 
   with_server(() => {
     (max, ann) = set_up_go_opening()
     (posted, sent) = (max.get("/openings/1"), submissions())
-    replace_jobs(ann, Career { go: 0, docker: 0 })
+    delete_jobs(ann)
     expect max.post("/openings/1/close", "").status() == 204
 
     revised = revise(max, 1, 1, go_or_golang)
@@ -1339,7 +1270,7 @@ test "a blank reason that's already on the record is still listed, with its time
 }
 
 test "an old opening counts a skill twice until it's revised, which it can't be to do so again" {
-  with_rows_from(:before_revisions, last_builds_rows, () => {
+  with_rows_from(:before_revisions, rows_with_one_skill_twice(), () => {
     max = old_client("max")
     expect revise(max, 1, 1, max.get("/openings/1").json_at("criteria")).status() == 400
     expect ranking(max, 1) == ["1 ann 0.00 72.00"]
@@ -1489,7 +1420,13 @@ test "names and jobs have their limits" {
 test "a skill's characters are counted in its name as it's shown" {
   with_server(() => {
     ann = sign_up("ann")
-    expect_limit(ann, "/jobs", three_years_of("$"), ["ß".repeat(30)], ["ß".repeat(31)])
+    expect_limit(
+      ann,
+      "/jobs",
+      job_json("2020-01", "2022-12", ["$"]),
+      ["ß".repeat(30)],
+      ["ß".repeat(31)],
+    )
     expect ann.get("/jobs").text_at("items.0.skills.0") == "s".repeat(60)
   })
 }
@@ -1669,7 +1606,7 @@ test "an application that races an edit and a withdrawal is whole, and on one li
     id = add_job(ann, "2025-07", "", "go sql")
     statuses = simulate(only: [], () => tasks.map_index(3, i => match i {
       0 => apply_to(ann, opening).status()
-      1 => ann.put("/jobs/{id}", job_json("2020-01", "", "go sql")).status()
+      1 => ann.put("/jobs/{id}", job_json("2020-01", "", ["go", "sql"])).status()
       else => ann.delete("/openings/{opening}/application").status()
     }))
 
@@ -2104,7 +2041,7 @@ fn others_at(opening: Int) -> List<TestClient> {
 // These writes only work with real ids and bodies, so they're part of the scene.
 fn carry_on(applicant: TestClient, opening: Int) {
   id = add_job(applicant, "2021-01", "2021-12", "docker")
-  expect applicant.put("/jobs/{id}", job_json("2021-01", "2021-06", "docker")).status() == 200
+  expect applicant.put("/jobs/{id}", job_json("2021-01", "2021-06", ["docker"])).status() == 200
   expect apply_to(applicant, opening).status() == 200
 }
 
@@ -2115,14 +2052,14 @@ test "no other applicant can tell whether Ann has a history, or has applied" {
     (ann, others) = (sign_up("ann"), others_at(opening))
     anns_job = worlds.secretly(owner: ann, outsiders: others, () => {
       added = ann.with_header("idempotency-key", "job")
-        .post("/jobs", job_json("2020-01", "", "go sql docker"))
+        .post("/jobs", job_json("2020-01", "", ["go", "sql", "docker"]))
       expect apply_to(ann.with_header("idempotency-key", "apply"), opening).status() == 200
       added
     })
 
     // Bo has guessed the id of her job, and her idempotency keys.
     (bo, path) = (others[0], "/jobs/{anns_job.int_at("id")}")
-    _ = bo.put(path, job_json("2020-01", "", "c"))
+    _ = bo.put(path, job_json("2020-01", "", ["c"]))
     _ = bo.delete(path)
     _ = add_job(bo.with_header("idempotency-key", "job"), "2020-01", "", "go sql docker")
     _ = apply_to(bo.with_header("idempotency-key", "apply"), opening)

@@ -1,7 +1,6 @@
 // What people send to the server in a scene, and how they read its replies.
 import json
 import server/scenarios { Reply, TestClient, anonymous, as_user }
-import ../samples
 import ./server { admin_token }
 
 // ## Accounts
@@ -26,12 +25,23 @@ pub fn id_of(client: TestClient) -> Int { client.get("/me").int_at("id") }
 
 // ## Jobs
 
-pub fn job_json(start: Str, end: Str, skills: Str) -> Text {
-  json.encode(samples.job(start, end, skills))
+// The skills are sent just as they're written. An `end` of "" means that the job is still held.
+pub fn job_json(start: Str, end: Str, skills: [Text]) -> Text {
+  var job = json.object().put("employer", "Acme").put("title", "Engineer").put("start", start)
+  if end != "" { job = job.put("end", end) }
+  job.put("skills", skills).finish()
 }
 
+// The skills are separated by spaces. Returns the job's id.
 pub fn add_job(applicant: TestClient, start: Str, end: Str, skills: Str) -> Int {
-  applicant.post("/jobs", job_json(start, end, skills)).int_at("id")
+  applicant.post("/jobs", job_json(start, end, skills.words().map(name => Text(name)))).int_at("id")
+}
+
+pub fn delete_jobs(applicant: TestClient) {
+  listed = applicant.get("/jobs")
+  for at in 0..listed.int_at("items.size") {
+    expect applicant.delete("/jobs/{listed.int_at("items.{at}.id")}").status() == 204
+  }
 }
 
 // ## Criteria
@@ -49,6 +59,9 @@ pub fn two_years_required(skill: Str) -> Text {
 }
 
 pub const go_or_golang: Str = `{"required":[{"skill":"go","months":24,"also":["golang"]}]}`
+
+pub const go_sql_and_docker: Str = `{"required":[{"skill":"go","months":24}],`
+  + `"preferred":[{"skill":"sql","months":24},{"skill":"docker","months":24}]}`
 
 // A JSON list of `count` items, in which each # is the item's number.
 pub fn numbered(item: Str, count: Int) -> Text {
