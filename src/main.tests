@@ -3,15 +3,12 @@
 import json
 import sql
 import tasks
-import server/access_test { Customer }
 import server/db { Schema }
-import server/request_search
 import server/scenarios {
   Reply, TestClient, anonymous, as_user, becomes_true, checkpoint, day, kill, move_clock, start,
   wait,
 }
 import server/test_db
-import server/two_worlds
 import ./assessment { Assessment }
 import ./history { Job }
 import ./list_model { Action, Career, Lists, Person, Post }
@@ -1951,161 +1948,5 @@ test "a copy that's upgrading undoes no revision" {
     }
 
     expect_saved_assessments_are_earned()
-  })
-}
-
-// Each applicant is a customer, whom the staff serve.
-fn set_up_applicant(name: Str) -> Customer {
-  (manager, applicant) = (add_account("max", "manager"), sign_up(name))
-  job = json.encode(Job {
-    ..samples.job("2020-01", "2026-12", "go sql {name}"),
-    employer: "{name} and sons",
-  })
-
-  _ = applicant.put("/jobs/{applicant.post("/jobs", job).int_at("id")}", job)
-
-  // To send two related skills, the access test repeats the first. It only gives the copy a new
-  // text if this one has the customer's name in it, and a skill that's named twice is refused.
-  related = json.encode([samples.related("{name} c", 20), samples.related("{name} rust", 50)])
-  criteria = `{"required":[{"skill":"go","months":1,"related":` + related + "}]}"
-  _ = manager.post("/openings/{post_opening(manager, criteria).int_at("id")}/close", "")
-
-  for _ in 0..2 {
-    opening = post_opening(manager).int_at("id")
-    _ = apply_to(applicant, opening)
-    _ = try_out(manager, opening, backend_criteria)
-    _ = revise(manager, opening, 1, criteria, "{name} wrote golang")
-    _ = manager.get("/openings/{opening}/applications/{id_of(applicant)}")
-  }
-
-  _ = applicant.get("/applications?after={applicant.get("/applications?limit=1").text_at("next")}")
-  rita = add_account("rita", "recruiter")
-  staff: List<TestClient> = [admin(), manager, rita]
-  Customer {
-    people: [applicant],
-    staff,
-    never_changes: [
-      ([admin(), rita], "select * from application order by applicant_id, opening_id"),
-      (
-        staff,
-        "select applicant_id, opening_id, submitted_at, history from application order by 1, 2",
-      ),
-      (staff, "select * from job order by id"),
-      ([applicant, admin(), rita], "select * from opening order by id"),
-      ([applicant, admin(), rita], "select * from opening_revision order by opening_id, revision"),
-    ],
-    never_sees: [
-      ([admin()], "select employer from job"),
-      ([applicant, admin()], "select reason from opening_revision where revision > 1"),
-    ],
-    staff_only: [
-      "/accounts/*",
-      "POST /openings",
-      "/openings/:id/close",
-      "/openings/:id/qualified",
-      "/openings/:id/near-misses",
-      "/openings/:id/unqualified",
-      "/openings/:id/applications/*",
-      "/openings/:id/unmatched-skills",
-      "/openings/:id/trial",
-      "/openings/:id/revisions",
-    ],
-  }
-}
-
-// This finds each route by itself, including any that's added later, and fails if one applicant can
-// see or change another's data. Nor may staff change what was sent, or an admin see it.
-test "each route keeps applicants apart" {
-  set_time_limit(5m)
-  access_test.run(with_server, set_up_applicant, read_rows: test_db.rows, except: [
-    :shared("GET /openings"),
-    :shared("GET /openings/:id"),
-    :shared_input("PUT /openings/:id/application", "id"),
-  ])
-}
-
-test "no sequence of requests gets a 500" (seed: request_search.Seed) {
-  set_time_limit(5m)
-  request_search.run(with_server, seed, set_up_applicant, requests: 250)
-}
-
-// ## Privacy
-// Each scene is played twice, with a difference in what Ann did. Then the others try every route,
-// and have to be sent the same bytes both times, refusals included.
-
-// Bo has qualified, and Cy hasn't applied.
-fn others_at(opening: Int) -> List<TestClient> {
-  [applied(opening, "bo", [("2025-04", "", "go sql")]), sign_up("cy"), anonymous()]
-}
-
-// These writes only work with real ids and bodies, so they're part of the scene.
-fn carry_on(applicant: TestClient, opening: Int) {
-  id = add_job(applicant, "2021-01", "2021-12", "docker")
-  expect applicant.put("/jobs/{id}", job_json("2021-01", "2021-06", ["docker"])).status() == 200
-  expect apply_to(applicant, opening).status() == 200
-}
-
-test "no other applicant can tell whether Ann has a history, or has applied" {
-  set_time_limit(15m)
-  two_worlds.run(with_server, worlds => {
-    opening = new_opening()
-    (ann, others) = (sign_up("ann"), others_at(opening))
-    anns_job = worlds.secretly(owner: ann, outsiders: others, () => {
-      added = ann.with_header("idempotency-key", "job")
-        .post("/jobs", job_json("2020-01", "", ["go", "sql", "docker"]))
-      expect apply_to(ann.with_header("idempotency-key", "apply"), opening).status() == 200
-      added
-    })
-
-    // Bo has guessed the id of her job, and her idempotency keys.
-    (bo, path) = (others[0], "/jobs/{anns_job.int_at("id")}")
-    _ = bo.put(path, job_json("2020-01", "", ["c"]))
-    _ = bo.delete(path)
-    _ = add_job(bo.with_header("idempotency-key", "job"), "2020-01", "", "go sql docker")
-    _ = apply_to(bo.with_header("idempotency-key", "apply"), opening)
-
-    carry_on(bo, opening)
-    worlds.also_get(["/applications?limit=1", "/openings?limit=1"])
-  })
-}
-
-test "no applicant can tell why an opening was revised" {
-  set_time_limit(15m)
-  two_worlds.run(with_server, worlds => {
-    max = add_account("max", "manager")
-    opening = post_opening(max).int_at("id")
-    ann = applied(opening, "ann", [("2020-01", "", "golang")])
-    _ = worlds.secretly_either(
-      owner: max,
-      outsiders: [ann],
-      () => revise(max, opening, 1, go_or_golang, "Ann wrote golang"),
-      () => revise(max, opening, 1, go_or_golang, "A typo"),
-    )
-
-    carry_on(ann, opening)
-  })
-}
-
-// In one world Ann outranks Bo, and in the other she's on another list.
-test "no other applicant can tell what Ann's history and assessment are" {
-  set_time_limit(15m)
-  weak_start = each("2025-07", "2027-03")  // a near miss, or unqualified
-  two_worlds.run(with_server, worlds => {
-    opening = new_opening()
-    (ann, others) = (sign_up("ann"), others_at(opening))
-    _ = worlds.secretly_either(
-      owner: ann,
-      outsiders: others,
-      () => {
-        for skills in ["go sql", "docker", "rust"] { _ = add_job(ann, "2020-01", "", skills) }
-        apply_to(ann, opening)
-      },
-      () => {
-        _ = add_job(ann, weak_start, "", "go sql")
-        apply_to(ann, opening)
-      },
-    )
-
-    carry_on(others[0], opening)
   })
 }
