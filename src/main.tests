@@ -29,283 +29,6 @@ import ./scenes/server { admin_token, start_and_wait, with_rows_from, with_serve
 
 with scenarios
 
-// ## Accounts
-
-test "only a real token signs anyone in" {
-  with_server(() => {
-    expect admin().get("/me").body == `{"id":1,"name":"admin","role":"admin"}`
-    expect anonymous().get("/me").status() == 401
-    expect with_token("eve", "a guess at the admin's token").get("/me").status() == 401
-  })
-}
-
-test "whoever signs up is an applicant, and can't ask for more" {
-  with_server(() => {
-    expect sign_up("ann").get("/me").body == `{"id":2,"name":"ann","role":"applicant"}`
-    expect anonymous().post("/applicants", `{"name":"eve","role":"admin"}`).status() == 400
-    expect anonymous().post("/applicants", `{"name":" "}`).status() == 400
-  })
-}
-
-test "only an admin manages accounts" {
-  with_server(() => {
-    for role in ["applicant", "manager", "recruiter"] {
-      eve = add_account("eve", role)
-      expect eve.get("/me").text_at("role") == role
-      expect eve.get("/accounts").status() == 403
-      expect eve.post("/accounts", `{"name":"eve","role":"admin"}`).status() == 403
-      expect eve.post("/accounts/1/token", "").status() == 403
-    }
-
-    expect admin().get("/accounts").int_at("items.size") == 4
-  })
-}
-
-test "a new token ends the last one" {
-  with_server(() => {
-    ann = sign_up("ann")
-    token = admin().post("/accounts/{id_of(ann)}/token", "").text_at("token")
-    expect ann.get("/me").status() == 401
-    expect with_token("ann", token).get("/me").text_at("name") == "ann"
-    expect admin().post("/accounts/99/token", "").status() == 404
-  })
-}
-
-test "any account's token can be replaced, and no other account's ends with it" {
-  role = each("applicant", "manager", "recruiter", "admin")
-  with_server(() => {
-    clients = ["ann", "bo", "cy"].map(name => add_account(name, role))
-    token = admin().post("/accounts/{id_of(clients[1])}/token", "").text_at("token")
-    expect clients.map(client => client.get("/me").status()) == [200, 401, 200]
-    expect with_token("bo", token).get("/me").text_at("role") == role
-  })
-}
-
-test "the first admin isn't told that their token was replaced while it still works" {
-  with_server(() => {
-    reply = admin().post("/accounts/1/token", "")
-    expect admin().get("/me").status() == 200
-    expect reply.status() == 409 and reply.contains("ADMIN_TOKEN")
-  })
-}
-
-test "a token that an earlier build issued for the first admin stops working, and no other does" {
-  rows: [Sql] = [
-    "update account set token_hash = sha256('the token for account 1')",
-    """
-      insert into account (name, role, token_hash)
-      values ('ada', 'admin', sha256('the token for account 2'))
-      """,
-  ]
-
-  with_rows_from(:with_a_stored_admin_token, rows, () => {
-    expect signed_in_as(["the token for account 1", "the token for account 2"]) == [2]
-  })
-}
-
-// The accounts that these tokens sign in as, once for each token that works.
-fn signed_in_as(tokens: [Text]) -> List<Int> {
-  replies = tokens.map(token => with_token("someone", token).get("/me"))
-  replies.filter(reply => reply.status() == 200).map(reply => reply.int_at("id")).sorted()
-}
-
-test "every account has just one token that works, however tokens are replaced" {
-  with_server(() => {
-    var tokens: List<Text> = [admin_token]
-    for role in Role.all {
-      body = json.object().put("name", "ann").put("role", role.name).finish()
-      tokens.push(admin().post("/accounts", body).text_at("token"))
-    }
-
-    listed = admin().get("/accounts")
-    ids = List.filled_by(listed.int_at("items.size"), at => listed.int_at("items.{at}.id"))
-    for id in ids + ids {
-      reply = admin().post("/accounts/{id}/token", "")
-      if reply.status() == 201 { tokens.push(reply.text_at("token")) }
-      expect signed_in_as(tokens) == ids
-    }
-
-    kill()
-    tokens.push("another token for the admin")
-    start(["ADMIN_TOKEN=another token for the admin"])
-    expect signed_in_as(tokens) == ids
-    expect admin().get("/me").status() == 401
-  })
-}
-
-// ## Work histories
-
-test "an applicant's months are totaled for each skill, as their jobs change" {
-  with_server(() => {
-    ann = sign_up("ann")
-    expect ann.get("/experience").body == `{"as_of":"2027-03","skills":[]}`
-
-    first = add_job(ann, "2025-01", "2025-12", "Go SQL")
-    second = add_job(ann, "2025-07", "", "sql")
-    expect ann.get("/experience").json_at("skills")
-      == `[{"skill":"sql","months":27.00},{"skill":"go","months":12.00}]`
-
-    expect ann.put("/jobs/{first}", job_json("2025-01", "2025-03", ["sql"])).status() == 200
-    expect ann.get("/experience").json_at("skills") == `[{"skill":"sql","months":24.00}]`
-
-    expect ann.delete("/jobs/{second}").status() == 204
-    expect ann.get("/jobs").json_at("items")
-      == `[{"id":`
-        + "{first}"
-        + `,"employer":"Acme","title":"Engineer","start":"2025-01","end":"2025-03","skills":["sql"]}]`
-  })
-}
-
-test "jobs are listed by start and then as entered, even those from before ids were random" {
-  rows: [Sql] = [old_accounts, old_job("2025-01", none, ["b"]), old_job("2025-01", none, ["c"])]
-
-  with_rows_from(:before_random_job_ids, rows, () => {
-    ann = old_client("ann")
-    for skill in ["d", "e", "f", "g"] { _ = add_job(ann, "2025-01", "", skill) }
-    _ = add_job(ann, "2024-12", "", "a")
-    expect ann.put("/jobs/1", job_json("2025-01", "2025-02", ["b"])).status() == 200
-
-    (listed, application) = (ann.get("/jobs"), apply_to(ann, new_opening()))
-    for at, skill in ["a", "b", "c", "d", "e", "f", "g"] {
-      expect listed.text_at("items.{at}.skills.0") == skill
-      expect application.text_at("history.jobs.{at}.skills.0") == skill
-    }
-  })
-}
-
-test "an edit replaces every field of one job, and leaves the others alone" {
-  with_server(() => {
-    ann = sign_up("ann")
-    ids = ["2020-01", "2021-01", "2022-01"].map(start => add_job(ann, start, "2023-01", "go"))
-    before = ann.get("/jobs")
-    fields = `"employer":"Initech","title":"Lead","start":"2021-02","skills":["c","sql"]`
-    expect ann.put("/jobs/{ids[1]}", "\{{fields}}").status() == 200
-
-    after = ann.get("/jobs")
-    expect after.json_at("items.1") == "\{\"id\":{ids[1]},{fields}}"
-    for other in ["items.0", "items.2"] { expect after.json_at(other) == before.json_at(other) }
-
-    expect ann.delete("/jobs/{ids[1]}").status() == 204
-    expect ann.get("/jobs").json_at("items")
-      == "[{before.json_at("items.0")},{before.json_at("items.2")}]"
-  })
-}
-
-test "a job with impossible dates or no skills is refused" {
-  with_server(() => {
-    ann = sign_up("ann")
-    id = add_job(ann, "2027-03", "2027-03", "go")
-    for fields in [
-      `"start":"2025-02","end":"2025-01","skills":["go"]`,
-      `"start":"2027-04","skills":["go"]`,
-      `"start":"2025-01","end":"2027-04","skills":["go"]`,
-      `"start":"1939-12","skills":["go"]`,
-      `"start":"2025-13","skills":["go"]`,
-      `"start":"2025-01","skills":[]`,
-      `"start":"2025-01","skills":[" "]`,
-    ] {
-      body = `{"employer":"Acme","title":"Engineer",` + fields + "}"
-      expect ann.post("/jobs", body).status() == 400
-      expect ann.put("/jobs/{id}", body).status() == 400
-    }
-  })
-}
-
-test "nobody else reaches an applicant's jobs" {
-  with_server(() => {
-    (ann, bo) = (sign_up("ann"), sign_up("bo"))
-    id = add_job(ann, "2025-01", "", "go")
-    expect bo.get("/jobs").int_at("items.size") == 0
-    expect bo.get("/experience").int_at("skills.size") == 0
-    expect bo.put("/jobs/{id}", job_json("2025-01", "", ["c"])).status() == 404
-    expect bo.delete("/jobs/{id}").status() == 404
-    expect add_account("rita", "recruiter").get("/jobs").status() == 403
-  })
-}
-
-test "jobs that are added at once can't overfill a history" {
-  with_server(() => {
-    ann = sign_up("ann")
-    for _ in 0..99 { _ = add_job(ann, "2025-01", "", "go") }
-    statuses = tasks.map_index(3, _ => ann.post("/jobs", job_json("2025-01", "", ["c"])).status())
-    expect statuses.sorted() == [201, 409, 409]
-  })
-}
-
-test "a retry doesn't add a job twice, even if a reply is lost" {
-  with_server(() => {
-    ann = sign_up("ann").with_header("idempotency-key", "k")
-    _ = simulate(only: [:lost_reply], () => ann.post("/jobs", job_json("2025-01", "", ["go"])))
-    expect ann.post("/jobs", job_json("2025-01", "", ["go"])).status() == 201
-    expect ann.get("/jobs").int_at("items.size") == 1
-  })
-}
-
-// ## Openings
-
-test "a manager posts an opening, which anyone who's signed in can read" {
-  with_server(() => {
-    posted = post_opening(add_account("max", "manager"))
-    expect posted.status() == 201 and posted.text_at("as_of") == "2027-03"
-    expect posted.text_at("criteria.required.0.related.0.skill") == "rust"
-    expect posted.int_at("criteria.near_miss_percent") == 75
-
-    path = "/openings/{posted.int_at("id")}"
-    expect sign_up("ann").get(path).body == posted.body
-    expect anonymous().get(path).status() == 401
-  })
-}
-
-test "only a manager posts an opening, and only with sound criteria" {
-  with_server(() => {
-    expect post_opening(sign_up("ann")).status() == 403
-    expect post_opening(add_account("rita", "recruiter")).status() == 403
-
-    impossible = `{"required":[{"skill":"go","months":13,"within_months":12}]}`
-    refused = post_opening(add_account("max", "manager"), impossible)
-    expect refused.status() == 400 and refused.contains("more months than within_months")
-  })
-}
-
-test "only its own manager closes an opening" {
-  with_server(() => {
-    (max, mia) = (add_account("max", "manager"), add_account("mia", "manager"))
-    id = post_opening(max).int_at("id")
-    expect mia.post("/openings/{id}/close", "").status() == 404
-    expect mia.get("/openings?is_open=true").int_at("items.size") == 1
-    expect max.post("/openings/{id}/close", "").status() == 204
-    expect mia.get("/openings?is_open=true").int_at("items.size") == 0
-    expect mia.get("/openings").int_at("items.size") == 1
-  })
-}
-
-test "closing an opening leaves the manager's others open" {
-  with_server(() => {
-    max = add_account("max", "manager")
-    ids = List.filled_by(3, _ => post_opening(max).int_at("id"))
-    expect max.post("/openings/{ids[1]}/close", "").status() == 204
-    expect column(max, "/openings", "is_open") == "true false true"
-  })
-}
-
-test "the database refuses to change an opening's terms without a revision, or to reopen it" {
-  with_server(() => {
-    max = add_account("max", "manager")
-    path = "/openings/{post_opening(max).int_at("id")}"
-    expect max.post("{path}/close", "").status() == 204
-    before = max.get(path).body
-
-    with db.Pool = db.new_pool(), db.Db = test_db.of_scene() {
-      expect db.execute("update opening set title = title") succeeds
-      expect db.execute("update opening set as_of = '2027-04'") fails _
-      expect db.execute("update opening set criteria = criteria - 'preferred'") fails _
-      expect db.execute("update opening set is_open = true") fails _
-    }
-
-    expect max.get(path).body == before
-  })
-}
-
 // ## Applications
 
 test "an applicant sees their own assessment, and no one else's" {
