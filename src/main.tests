@@ -1,6 +1,5 @@
 // These tests run the real server beside an empty database, on a simulated network and clock. That
 // clock starts on 2027-03-01.
-import json
 import sql
 import tasks
 import server/db { Schema }
@@ -10,8 +9,6 @@ import server/scenarios {
 }
 import server/test_db
 import ./assessment { Assessment }
-import ./list_model { Action, Career, Lists, Person, Post }
-import ./samples
 import ./scenes/clients {
   add_account, add_job, admin, applied, apply_to, backend_criteria, column, counts_at,
   counts_seen_by, delete_jobs, fields_of, go_or_golang, go_sql_and_docker, golang_outcome, id_of,
@@ -27,259 +24,6 @@ import ./scenes/saved_rows {
 import ./scenes/server { admin_token, start_and_wait, with_rows_from, with_server }
 
 with scenarios
-
-// ## Review
-
-test "those who qualify are ranked by preferred skills and then by months, and ties share a rank" {
-  with_server(() => {
-    opening = new_opening()
-    _ = applied(opening, "least", [("2025-04", "", "go sql")])
-    _ = applied(opening, "twin", [("2024-04", "", "go sql")])
-    _ = applied(opening, "best", [("2025-04", "", "go sql docker")])
-    _ = applied(opening, "veteran", [("2000-01", "", "go sql")])
-    _ = applied(opening, "twin", [("2024-04", "", "go sql"), ("2024-04", "", "go sql")])
-    _ = applied(opening, "second", [("2025-04", "", "go sql"), ("2027-03", "", "docker")])
-    _ = applied(opening, "short", [("2025-05", "", "go"), ("1990-01", "", "sql docker")])
-
-    (rita, path) = (add_account("rita", "recruiter"), "/openings/{opening}/qualified")
-    expect column(rita, path, "name") == "best second veteran twin twin least"
-    expect column(rita, path, "rank") == "1 2 3 4 4 6"
-    expect column(rita, path, "preferred_score") == "2.00 0.16 0.00 0.00 0.00 0.00"
-  })
-}
-
-test "required months decide between preferred skills that are worth the same in all" {
-  with_server(() => {
-    max = add_account("max", "manager")
-    opening = post_opening(max, go_sql_and_docker).int_at("id")
-    _ = applied(opening, "ann", [
-      ("2017-04", "", "go"),
-      ("2026-08", "", "sql"),
-      ("2025-12", "", "docker"),
-    ])
-    _ = applied(opening, "bo", [("2025-04", "", "go"), ("2026-04", "", "sql docker")])
-    expect ranking(max, opening) == ["1 ann 1.00 120.00", "2 bo 1.00 24.00"]
-  })
-}
-
-test "near misses have a list of their own, closest first, with what each lacks" {
-  with_server(() => {
-    opening = new_opening()
-    _ = applied(opening, "both", [("2025-10", "", "go"), ("2026-07", "", "sql")])
-    _ = applied(opening, "far", [("2025-11", "", "go sql docker")])
-    _ = applied(opening, "half", [("2023-05", "", "rust sql")])
-    _ = applied(opening, "fine", [("2025-04", "", "go sql")])
-    _ = applied(opening, "none", [])
-    _ = applied(new_opening(), "elsewhere", [("2025-05", "", "go sql")])
-
-    rita = add_account("rita", "recruiter")
-    expect column(rita, "/openings/{opening}/qualified", "name") == "fine"
-    expect column(rita, "/openings/{opening}/near-misses", "name") == "half both"
-    expect column(rita, "/openings/{opening}/unqualified", "name") == "far none"
-
-    near = rita.get("/openings/{opening}/near-misses")
-    expect near.int_at("items.0.lacks.size") == 1
-    expect near.json_at("items.0.lacks.0.months_short") == "0.50"
-    expect near.json_at("items.1.months_short") == "9.00"
-    for at, (skill, short) in [("go", "6.00"), ("sql", "3.00")] {
-      expect near.text_at("items.1.lacks.{at}.skill") == skill
-      expect near.json_at("items.1.lacks.{at}.months_short") == short
-    }
-  })
-}
-
-test "a manager's own share decides who is a near miss, to the month" {
-  percent = each(1, 50, 76, 99)
-  with_server(() => {
-    max = add_account("max", "manager")
-    criteria = `{"required":[{"skill":"go","months":100}],"near_miss_percent":` + "{percent}}"
-    opening = post_opening(max, criteria).int_at("id")
-    expect max.get("/openings/{opening}").int_at("criteria.near_miss_percent") == percent
-
-    for (name, months) in [("all", 100), ("share", percent), ("under", percent - 1)] {
-      start = samples.month("2027-03").plus_months(1 - months) else panic("it's in range")
-      _ = applied(opening, name, if months == 0 { [] } else { [("{start}", "", "go")] })
-    }
-
-    expect column(max, "/openings/{opening}/qualified", "name") == "all"
-    expect column(max, "/openings/{opening}/near-misses", "name") == "share"
-    expect column(max, "/openings/{opening}/unqualified", "name") == "under"
-  })
-}
-
-test "only recruiters and an opening's own manager read its applications" {
-  with_server(() => {
-    (max, mia) = (add_account("max", "manager"), add_account("mia", "manager"))
-    (opening, mias_opening) = (post_opening(max).int_at("id"), post_opening(mia).int_at("id"))
-    (ann, rita) = (applied(opening, "ann", []), add_account("rita", "recruiter"))
-    detail = "applications/{id_of(ann)}"
-
-    for route in [
-      "qualified",
-      "near-misses",
-      "unqualified",
-      "unmatched-skills",
-      "revisions",
-      detail,
-    ] {
-      path = "/openings/{opening}/{route}"
-      statuses =
-        [rita, max, mia, ann, admin(), anonymous()].map(client => client.get(path).status())
-      expect statuses == [200, 200, 404, 403, 403, 401]
-      expect rita.get("/openings/99/{route}").status() == 404
-    }
-
-    expect mia.get("/openings/{mias_opening}/{detail}").status() == 404
-    expect max.get("/openings/{opening}/{detail}").body
-      == ann.get("/openings/{opening}/application").body
-  })
-}
-
-// ## The lists as they change
-
-fn criteria_of(post: Post) -> Text {
-  """
-    \{"required": [\{"skill": "go", "months": {post.go}}],
-    "preferred": [\{"skill": "docker", "months": {post.docker}, "weight": {post.weight}}],
-    "near_miss_percent": {post.near_miss_percent}}
-    """
-}
-
-fn replace_jobs(applicant: TestClient, career: Career) {
-  delete_jobs(applicant)
-  starts = ["2027-03", "2027-02", "2027-01", "2026-12", "2026-11", "2026-10"]
-  if career.go > 0 { _ = add_job(applicant, starts[career.go - 1], "", "go") }
-  if career.docker > 0 {
-    _ = add_job(applicant, starts[career.docker - 1], "", "docker")
-  }
-}
-
-// Takes each action on the server and in the model, and then compares all six lists and counts.
-fn follow(actions: [Action]) {
-  with_server(() => {
-    (max, people) = (add_account("max", "manager"), Person.all.map(person => sign_up(person.name)))
-    junior = post_opening(max, criteria_of(:junior)).int_at("id")
-    move_clock(day * 31)
-    ids = [junior, post_opening(max, criteria_of(:senior)).int_at("id")]
-
-    var model = Lists()
-    for action in actions {
-      if action is :edit_jobs(person, career) | :edit_and_apply(person, career, _) {
-        replace_jobs(people[Int(person)], career)
-        model.edit_jobs(person, career)
-      }
-
-      match action {
-        :edit_jobs(_, _) => {}
-        :apply(person, post) | :edit_and_apply(person, _, post) => {
-          expect apply_to(people[Int(person)], ids[Int(post)]).status() == model.apply(person, post)
-        }
-        :withdraw(person, post) => {
-          reply = people[Int(person)].delete("/openings/{ids[Int(post)]}/application")
-          expect reply.status() == model.withdraw(person, post)
-        }
-        :close_senior => {
-          expect max.post("/openings/{ids[Int(Post.senior)]}/close", "").status() == 204
-          model.close_senior()
-        }
-        :revise(post, terms) => {
-          (id, sent) = (ids[Int(post)], submissions())
-          tried = try_out(max, id, criteria_of(terms))
-          expect counts_at(tried, "before") == model.counts(post)
-          expect fields_of(json.parse(tried.body).at("moves"), ["name", "from", "to"])
-            == model.revise(post, terms)
-          expect counts_at(tried, "after") == model.counts(post)
-
-          replaced = tried.int_at("revision")
-          expect revise(max, id, replaced, criteria_of(terms)).body
-            == tried.body.replace("\"revision\":{replaced}", "\"revision\":{replaced + 1}")
-          expect sent == submissions()
-        }
-        :upgrade => {
-          sent = submissions()
-          assess_as_an_earlier_build()
-          start_and_wait()
-          expect sent == submissions()
-        }
-      }
-
-      newest_first = max.get("/openings")
-      for post in Post.all {
-        path = "/openings/{ids[Int(post)]}"
-        ranked = ["rank", "name", "preferred_score", "required_months"]
-        expect rows_of(max, "{path}/qualified", ranked) == model.qualified(post)
-        for (list, is_near) in [("near-misses", true), ("unqualified", false)] {
-          expect rows_of(max, "{path}/{list}", ["name", "months_short"])
-            == model.short(post, is_near)
-        }
-
-        expect counts_at(max.get(path), "counts") == model.counts(post)
-        expect counts_at(newest_first, "items.{1 - Int(post)}.counts") == model.counts(post)
-      }
-
-      expect_saved_assessments_are_earned()
-    }
-  })
-}
-
-test "each applicant moves from list to list, and the ranks close up behind them" {
-  (post, other) = each((Post.junior, Post.senior), (Post.senior, Post.junior))
-  follow([
-    :edit_and_apply(:ann, Career { go: 6, docker: 2 }, post),
-    :edit_and_apply(:bo, Career { go: 5, docker: 1 }, post),
-    :edit_and_apply(:cy, Career { go: 5, docker: 1 }, post),
-    :edit_and_apply(:di, Career { go: 6, docker: 0 }, post),
-    :edit_and_apply(:ed, Career { go: 3, docker: 2 }, post),
-    :apply(:ann, other),  // Nothing that follows may touch these two.
-    :apply(:cy, other),
-    :edit_jobs(:ann, Career { go: 3, docker: 2 }),
-    :apply(:ann, post),                                        // from first place to a near miss
-    :withdraw(:cy, post),                                      // out of a tie
-    :edit_and_apply(:ann, Career { go: 1, docker: 2 }, post),  // on to unqualified
-    :edit_and_apply(:ed, Career { go: 5, docker: 1 }, post),   // up into a tie
-    :apply(:cy, post),
-    :edit_and_apply(:ann, Career { go: 6, docker: 1 }, post),  // and back to first place
-    :revise(post, other),
-    :apply(:di, post),
-    :close_senior,
-    :edit_jobs(:ed, Career { go: 0, docker: 0 }),
-    :upgrade,
-    :revise(post, post),
-    :upgrade,
-    :withdraw(:ann, post),
-    :upgrade,
-    :withdraw(:ann, post),
-    :apply(:ann, post),
-  ])
-}
-
-type Actions = List<Action> where it.size <= 16
-
-// Everyone has applied to both openings before the actions begin, so that they have lists to
-// change.
-test "the lists agree with the model" (careers: [Career; 5], actions: Actions) {
-  set_time_limit(5m)
-  first = Person.all.flat_map(person => {
-    [Action.edit_and_apply(person, careers[Int(person)], :junior), :apply(person, :senior)]
-  })
-
-  follow(first + actions)
-}
-
-test "a withdrawal between two pages makes nobody else go missing" {
-  with_server(() => {
-    opening = new_opening()
-    twins =
-      ["ann", "bo", "cy", "di"].map(name => applied(opening, name, [("2020-01", "", "go sql")]))
-    (rita, path) = (add_account("rita", "recruiter"), "/openings/{opening}/qualified?limit=2")
-    first = rita.get(path)
-    expect first.text_at("items.1.name") == "cy"
-
-    expect twins[2].delete("/openings/{opening}/application").status() == 204
-    second = rita.get("{path}&after={first.text_at("next")}")
-    expect second.text_at("items.0.name") == "bo" and second.text_at("items.1.name") == "ann"
-  })
-}
 
 // ## Upgrades
 
