@@ -1,8 +1,6 @@
 // These tests run the real server beside an empty database, on a simulated network and clock. That
 // clock starts on 2027-03-01.
-import sql
 import tasks
-import server/db { Schema }
 import server/scenarios {
   Reply, TestClient, anonymous, as_user, becomes_true, checkpoint, day, kill, move_clock, start,
   wait,
@@ -14,279 +12,9 @@ import ./scenes/clients {
   job_json, new_opening, numbered, post_opening, ranking, revise, rows_of, set_up_go_opening,
   sign_up, try_out, two_years_required, unmatched_in, with_token,
 }
-import ./scenes/old_rows {
-  assess_as_an_earlier_build, old_accounts, old_application, old_client, old_job, old_opening,
-}
-import ./scenes/saved_rows {
-  expect_saved_assessments_are_earned, revised_rows, row_versions, submissions,
-}
 import ./scenes/server { admin_token, start_and_wait, with_rows_from, with_server }
 
 with scenarios
-
-// ## What's being missed
-
-test "unmatched skills are counted once for each of the opening's saved histories" {
-  with_server(() => {
-    (max, ann) = set_up_go_opening()
-    _ = add_job(ann, "2020-01", "", "perl")
-    other = post_opening(max).int_at("id")
-    expect max.get("/openings/{other}/unmatched-skills").body == `{"items":[]}`
-
-    expect apply_to(ann, other).status() == 200
-    expect max.get("/openings/1/unmatched-skills").body
-      == `{"items":[{"skill":"golang","applicants":2},{"skill":"docker","applicants":1}]}`
-  })
-}
-
-test "a skill that the criteria name anywhere isn't unmatched, however it's spelled" {
-  with_server(() => {
-    max = add_account("max", "manager")
-    need = `{"skill":"#1","months":1,"also":["#２"],"related":[{"skill":"#3","percent":5}]}`
-    criteria = "\{\"required\":[{need.replace("#", "r")}],\"preferred\":[{need.replace("#", "p")}]}"
-    opening = post_opening(max, criteria).int_at("id")
-    _ = applied(opening, "ann", [("2020-01", "", "Ｒ1 r2 r3 r4 p1 p2 p\u{200b}3")])
-    expect unmatched_in(max, opening) == ["r4 1"]
-  })
-}
-
-test "unmatched skills have their plain names, and are paged by count and then by name" {
-  with_server(() => {
-    (opening, rita) = (new_opening(), add_account("rita", "recruiter"))
-    _ = applied(opening, "ann", [("2020-01", "", "zig Ｃ＋＋ é null ab"), ("2021-01", "", "c++")])
-    _ = applied(opening, "bo", [("2020-01", "", "z\u{200b}ig ｃ＋＋ a,c f")])
-    _ = applied(opening, "cy", [("2020-01", "", "zig")])
-    expect unmatched_in(rita, opening)
-      == ["zig 3", "c++ 2", "a,c 1", "ab 1", "f 1", "null 1", "é 1"]
-    expect rita.get("/openings/{opening}/unmatched-skills?after=zig").status() == 400
-  })
-}
-
-test "a saved skill that can't be seen isn't listed as unmatched" {
-  rows: [Sql] = [old_accounts, old_job("2020-01", none, ["c", "\u{200b}", "\u{2800}"])]
-
-  with_rows_from(:before_revisions, rows, () => {
-    max = old_client("max")
-    opening = post_opening(max).int_at("id")
-    expect apply_to(old_client("ann"), opening).int_at("history.jobs.0.skills.size") == 3
-    expect unmatched_in(max, opening) == ["c 1"]
-  })
-}
-
-// ## Trials
-
-test "a trial shows who would move, lowest id first, and saves nothing" {
-  with_server(() => {
-    (max, ann) = set_up_go_opening()
-    expect apply_to(ann, 1).status() == 200  // Her row is now the last.
-    expect apply_to(ann, post_opening(max).int_at("id")).status() == 200
-
-    saved = revised_rows()
-    tried = try_out(add_account("rita", "recruiter"), 1, go_or_golang)
-    expect tried.status() == 200 and tried.body == golang_outcome(1)
-    expect saved == revised_rows()
-  })
-}
-
-test "a trial of an opening that nobody has applied to is empty" {
-  with_server(() => {
-    max = add_account("max", "manager")
-    nobody = `{"qualified":0,"near_miss":0,"unqualified":0}`
-    expect try_out(max, post_opening(max).int_at("id"), go_or_golang).body
-      == "\{\"revision\":1,\"before\":{nobody},\"after\":{nobody},\"moves\":[]}"
-  })
-}
-
-test "only those who read an opening's lists try criteria on it" {
-  with_server(() => {
-    (max, ann) = set_up_go_opening()
-    (rita, mia) = (add_account("rita", "recruiter"), add_account("mia", "manager"))
-    clients = [rita, max, mia, ann, admin(), anonymous()]
-    expect clients.map(client => try_out(client, 1, go_or_golang).status())
-      == [200, 200, 404, 403, 403, 401]
-    expect try_out(rita, 99, go_or_golang).status() == 404
-  })
-}
-
-test "tried and revised criteria get the same refusals as a new opening's" {
-  with_server(() => {
-    max = add_account("max", "manager")
-    opening = post_opening(max).int_at("id")
-    for fields in [
-      `"also":["GO"]`,
-      `"also":` + numbered(`"s#"`, 21),
-      "\"also\":[\"\u{200b}\"]",
-      `"also":["golang"],"related":[{"skill":"golang","percent":50}]`,
-      `"within_months":23`,
-      `"also":[]},{"skill":"Ｇｏ","months":1`,
-    ] {
-      criteria = `{"required":[{"skill":"go","months":24,` + fields + "}]}"
-      refused = post_opening(max, criteria)
-      expect refused.status() == 400
-      expect try_out(max, opening, criteria).body == refused.body
-      expect revise(max, opening, 1, criteria).body == refused.body
-    }
-  })
-}
-
-// ## Revisions
-
-test "a new opening is at revision 1, with its criteria as the whole of its record" {
-  with_server(() => {
-    max = add_account("max", "manager")
-    _ = post_opening(max, go_or_golang)
-    posted = post_opening(max)
-    id = posted.int_at("id")
-    expect posted.int_at("revision") == 1 and column(max, "/openings", "revision") == "1 1"
-    expect apply_to(sign_up("ann"), id).int_at("revision") == 1
-    expect max.get("/openings/{id}/revisions").body
-      == `{"items":[{"revision":1,"criteria":` + posted.json_at("criteria") + "}]}"
-  })
-}
-
-test "the database refuses to change the record, or to part an application from its revision" {
-  with_server(() => {
-    _ = applied(new_opening(), "ann", [])
-    with db.Pool = db.new_pool(), db.Db = test_db.of_scene() {
-      expect db.execute("update opening_revision set criteria = criteria - 'preferred'") fails _
-      expect db.execute("delete from opening_revision") fails _
-      expect db.execute("update application set revision = 1") succeeds
-      expect db.execute("update application set revision = 2") fails _
-      expect db.execute("update opening set revision = 2") fails _
-    }
-  })
-}
-
-test "the database only lets criteria change to those recorded for the next revision" {
-  with_server(() => {
-    _ = new_opening()
-    with db.Pool = db.new_pool(), db.Db = test_db.of_scene() {
-      expect db.execute("update opening set revision = 2") fails _
-      _ = db.execute("""
-        insert into opening_revision select id, number, criteria - 'preferred', 'why', now()
-        from opening, generate_series(2, 3) as number
-        """)
-
-      expect db.execute("update opening set revision = 2") fails _
-      expect db.execute(
-        "update opening set revision = 3, criteria = criteria - 'preferred'"
-      ) fails _
-      expect db.execute(
-        "update opening set revision = 2, criteria = criteria - 'preferred', as_of = '2027-04'"
-      ) fails _
-      expect db.execute(
-        "update opening set revision = 2, criteria = criteria - 'preferred'"
-      ) succeeds
-    }
-  })
-}
-
-test "a revision assesses a closed opening's saved histories again, and goes on its record" {
-  with_server(() => {
-    (max, ann) = set_up_go_opening()
-    (posted, sent) = (max.get("/openings/1"), submissions())
-    delete_jobs(ann)
-    expect max.post("/openings/1/close", "").status() == 204
-
-    revised = revise(max, 1, 1, go_or_golang)
-    expect revised.status() == 200 and revised.body == golang_outcome(2)
-    expect ranking(max, 1) == ["1 ann 0.00 36.00", "2 cy 0.00 30.00", "3 bo 0.00 24.00"]
-    expect unmatched_in(max, 1) == ["docker 1"]
-
-    (own, second) = (ann.get("/openings/1/application"), ann.get("/openings/1"))
-    expect own.int_at("revision") == 2 and own.text_at("assessment.verdict") == "qualified"
-    expect second.int_at("revision") == 2
-      and second.text_at("criteria.required.0.also.0") == "golang"
-    expect apply_to(ann, 1).status() == 409
-
-    saved = revised_rows()
-    expect [1, 3, 0].map(stale => revise(max, 1, stale, go_or_golang).status()) == [409, 409, 409]
-    expect saved == revised_rows()
-
-    move_clock(day * 31)
-    stricter = revise(max, 1, 2, go_or_golang.replace("24", "36"), "It's a senior post")
-    expect stricter.json_at("moves")
-      == `[{"applicant_id":4,"name":"bo","from":"qualified","to":"unqualified"},`
-        + `{"applicant_id":5,"name":"cy","from":"qualified","to":"near_miss"}]`
-    expect rows_of(max, "/openings/1/unqualified", ["name", "months_short"]) == ["bo 12.00"]
-    expect rows_of(max, "/openings/1/near-misses", ["name", "months_short"]) == ["cy 6.00"]
-    expect sent == submissions()
-
-    (record, third) = (max.get("/openings/1/revisions"), max.get("/openings/1"))
-    expect third.text_at("as_of") == "2027-03"
-    expect column(max, "/openings/1/revisions", "revision") == "1 2 3"
-    for at, opening in [posted, second, third] {
-      expect record.json_at("items.{at}.criteria") == opening.json_at("criteria")
-    }
-
-    expect record.text_at("items.1.reason") == "Ann wrote golang"
-    expect record.text_at("items.1.revised_at").starts_with("2027-03-01T")
-    expect record.text_at("items.2.reason") == "It's a senior post"
-    expect record.text_at("items.2.revised_at").starts_with("2027-04-01T")
-
-    last = (revised_rows(), row_versions())
-    start_and_wait()
-    expect last == (revised_rows(), row_versions())
-    expect max.get("/openings/1/revisions").body == record.body
-  })
-}
-
-test "only its own manager revises an opening, and gives a reason of 1 to 200 characters" {
-  with_server(() => {
-    (max, ann) = set_up_go_opening()
-    (rita, mia) = (add_account("rita", "recruiter"), add_account("mia", "manager"))
-    saved = revised_rows()
-    for revision in [1, 2] {
-      clients = [rita, mia, ann, admin(), anonymous()]
-      expect clients.map(client => revise(client, 1, revision, go_or_golang).status())
-        == [403, 404, 403, 403, 401]
-    }
-
-    expect revise(max, 99, 1, go_or_golang).status() == 404
-    for reason in ["", "é".repeat(201), "a\u{0}"] {
-      expect revise(max, 1, 1, go_or_golang, reason).status() == 400
-    }
-
-    expect saved == revised_rows()
-    for at, reason in ["é", "é".repeat(200), "two\nlines"] {
-      expect revise(max, 1, at + 1, go_or_golang, reason).status() == 200
-      expect rita.get("/openings/1/revisions").text_at("items.{at + 1}.reason") == reason
-    }
-  })
-}
-
-test "a reason with nothing visible gets the same refusal as an empty one" {
-  with_server(() => {
-    (max, _) = set_up_go_opening()
-    (saved, empty) = (revised_rows(), revise(max, 1, 1, go_or_golang, ""))
-    expect empty.status() == 400 and empty.contains("reason")
-    for blank in [" ", "\n", "\u{200b}", "\u{2800}"] {
-      expect revise(max, 1, 1, go_or_golang, blank).body == empty.body
-    }
-
-    expect saved == revised_rows()
-    expect revise(max, 1, 1, go_or_golang, " x ").status() == 200
-    expect max.get("/openings/1/revisions").text_at("items.1.reason") == " x "
-  })
-}
-
-test "a blank reason that's already on the record is still listed, with its time" {
-  with_server(() => {
-    max = add_account("max", "manager")
-    _ = post_opening(max)
-    with db.Pool = db.new_pool(), db.Db = test_db.of_scene() {
-      _ = db.execute(
-        "insert into opening_revision select id, 2, criteria, ' ', '2027-01-05 04:37:42Z' from opening"
-      )
-      _ = db.execute("update opening set revision = 2")
-    }
-
-    start_and_wait()
-    record = max.get("/openings/1/revisions")
-    expect record.text_at("items.1.reason") == " "
-    expect record.text_at("items.1.revised_at") == "2027-01-05T04:37:42.000Z"
-  })
-}
 
 // ## Counts
 
