@@ -1,6 +1,6 @@
-// A plain model of two openings' lists, which main.tests compares with the server. It's written
-// from the README's words, and shares no code with the server. The numbers are small, so ties are
-// common.
+// A plain model of two openings' lists, which scenes/changing_lists.tests compares with the server.
+// It's written from the README's words, and shares no code with the server. The numbers are small,
+// so ties are common.
 
 pub type Person = ann | bo | cy | di | ed  // in the order that they sign up
 
