@@ -1,8 +1,10 @@
 // Signing up, signing in, and replacing tokens.
 import json
 import sql
-import server/scenarios { anonymous, kill, start }
+import server/scenarios { anonymous, becomes_true, checkpoint, kill, start, wait }
+import server/test_db
 import ../access { Role }
+import ../main
 import ./clients { add_account, admin, id_of, sign_up, with_token }
 import ./server { admin_token, with_rows_from, with_server }
 
@@ -107,5 +109,19 @@ test "every account has just one token that works, however tokens are replaced" 
     start(["ADMIN_TOKEN=another token for the admin"])
     expect signed_in_as(tokens) == ids
     expect admin().get("/me").status() == 401
+  })
+}
+
+test "the server only starts with an ADMIN_TOKEN of at least 16 bytes" {
+  too_short: List<Text> = each([], ["ADMIN_TOKEN="], ["ADMIN_TOKEN=just 15 bytes.."])
+  test_db.run(main.main, [], autostart: false, () => {
+    since = checkpoint()
+    start(too_short)
+    wait(1s)
+    expect since.exit_codes() == [2] and since.was_logged("ADMIN_TOKEN")
+
+    start(["ADMIN_TOKEN=exactly 16 bytes"])
+    expect becomes_true(1m, () => anonymous().get("/healthz").end is :status(_))
+    expect signed_in_as(["exactly 16 bytes"]) == [1]
   })
 }

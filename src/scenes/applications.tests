@@ -1,6 +1,9 @@
 // Applying, applying again and withdrawing.
 import server/scenarios { day, kill, start, wait }
-import ./clients { add_account, add_job, applied, apply_to, new_opening, post_opening, sign_up }
+import ./clients {
+  add_account, add_job, applied, apply_to, column, id_of, new_opening, post_opening, sign_up,
+  two_years_required,
+}
 import ./server { with_server }
 
 with scenarios
@@ -73,5 +76,41 @@ test "a closed opening takes no application, but one can still be withdrawn" {
     expect apply_to(sign_up("bo"), opening).status() == 409
     expect ann.delete("/openings/{opening}/application").status() == 204
     expect ann.get("/applications").int_at("items.size") == 0
+  })
+}
+
+test "an idempotency key applies once, and only to one opening" {
+  with_server(() => {
+    (max, ann) = (add_account("max", "manager"), sign_up("ann"))
+    for _ in 0..2 { _ = post_opening(max, two_years_required("go")) }
+    _ = add_job(ann, "2020-01", "2021-06", "Go")
+    keyed = ann.with_header("idempotency-key", "k")
+    first = apply_to(keyed, 1)
+    expect first.text_at("assessment.verdict") == "near_miss"
+    expect first.json_at("assessment.months_short") == "6.00"
+    expect ann.get("/openings/1/application").body == first.body
+    expect add_account("rita", "recruiter").get("/openings/1/applications/{id_of(ann)}").body
+      == first.body
+
+    _ = add_job(ann, "2021-07", "2021-12", "Go Docker")
+    repeat = apply_to(keyed, 1)
+    expect repeat.status() == 200 and repeat.header("x-already-done") == "1"
+    expect repeat.body == first.body
+
+    elsewhere = apply_to(keyed, 2)
+    expect elsewhere.status() == 409 and elsewhere.text_at("code") == "key_reused"
+
+    again = apply_to(ann.with_header("idempotency-key", "new"), 1)
+    expect again.text_at("assessment.verdict") == "qualified"
+    expect again.json_at("assessment.required_months") == "24.00"
+  })
+}
+
+test "an applicant's verdicts are listed by opening, the newest first" {
+  with_server(() => {
+    ann = sign_up("ann")
+    for _ in 0..3 { _ = new_opening() }
+    for opening in [2, 3, 1] { expect apply_to(ann, opening).status() == 200 }
+    expect column(ann, "/applications", "opening_id") == "3 2 1"
   })
 }

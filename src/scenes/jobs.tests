@@ -96,6 +96,18 @@ test "nobody else reaches an applicant's jobs" {
   })
 }
 
+test "a full history can still be edited, and has room again once a job is deleted" {
+  with_server(() => {
+    (ann, job) = (sign_up("ann"), job_json("2025-01", "", ["c"]))
+    ids = List.filled_by(100, _ => add_job(ann, "2025-01", "", "go"))
+    refused = ann.post("/jobs", job)
+    expect refused.status() == 409 and refused.text_at("code") == "too_many_jobs"
+    expect ann.put("/jobs/{ids[0]}", job).status() == 200
+    expect ann.delete("/jobs/{ids[1]}").status() == 204
+    expect ann.post("/jobs", job).status() == 201
+  })
+}
+
 test "jobs that are added at once can't overfill a history" {
   with_server(() => {
     ann = sign_up("ann")

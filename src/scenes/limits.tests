@@ -2,7 +2,10 @@
 import tasks
 import server/scenarios { TestClient, anonymous, wait }
 import server/test_db
-import ./clients { add_account, add_job, admin, job_json, numbered, post_opening, sign_up }
+import ./clients {
+  add_account, add_job, admin, go_or_golang, job_json, numbered, post_opening, revise, sign_up,
+  try_out,
+}
 import ./server { with_server }
 
 with scenarios
@@ -172,6 +175,41 @@ test "wherever a skill is sent, one with nothing visible gets the same refusal a
     }
 
     expect before == (row_counts(), ann.get("/jobs").body)
+  })
+}
+
+test "a skill with nothing visible is refused after another manager, but before a stale revision" {
+  with_server(() => {
+    (max, mia) = (add_account("max", "manager"), add_account("mia", "manager"))
+    _ = post_opening(max)
+    for revision in [1, 2] {
+      expect revise(max, 1, revision, go_or_golang).status() == 200
+    }
+
+    criteria = `{"required":[{"skill":"go","months":24}],"preferred":[{"skill":"c","months":1,`
+      + `"related":[{"skill":"d","percent":5},{"skill":"\u200b","percent":5}]}]}`
+    for refused in [
+      post_opening(max, criteria),
+      try_out(max, 1, criteria),
+      revise(max, 1, 3, criteria),
+      revise(max, 1, 1, criteria),
+    ] {
+      expect refused.status() == 400
+      expect refused.text_at("field") == "criteria.preferred[0].related[1].skill"
+    }
+
+    expect revise(mia, 1, 3, criteria).status() == 404
+  })
+}
+
+test "a job's skill with nothing visible is refused before its future date" {
+  with_server(() => {
+    ann = sign_up("ann")
+    both = ann.post("/jobs", job_json("2020-01", "2999-01", ["go", "\u{200b}"]))
+    expect both.status() == 400 and both.text_at("field") == "skills[1]"
+
+    future = ann.post("/jobs", job_json("2020-01", "2999-01", ["go"]))
+    expect future.status() == 400 and future.text_at("code") == "future_date"
   })
 }
 

@@ -1,8 +1,9 @@
 // Posting, listing and closing openings.
+import json
 import server/db
 import server/scenarios { anonymous }
 import server/test_db
-import ./clients { add_account, column, post_opening, sign_up }
+import ./clients { add_account, column, fields_of, post_opening, sign_up }
 import ./server { with_server }
 
 with scenarios
@@ -49,6 +50,23 @@ test "closing an opening leaves the manager's others open" {
     ids = List.filled_by(3, _ => post_opening(max).int_at("id"))
     expect max.post("/openings/{ids[1]}/close", "").status() == 204
     expect column(max, "/openings", "is_open") == "true false true"
+  })
+}
+
+test "closing is refused to everyone else and may be repeated, and closed openings can be listed" {
+  with_server(() => {
+    max = add_account("max", "manager")
+    for _ in 0..3 { _ = post_opening(max) }
+    others = ["recruiter", "admin", "applicant", "manager"].map(role => add_account("sam", role))
+    expect others.map(other => other.post("/openings/2/close", "").status()) == [403, 403, 403, 404]
+    expect [2, 2, 99, 3].map(id => max.post("/openings/{id}/close", "").status())
+      == [204, 204, 404, 204]
+
+    closed = json.parse(max.get("/openings?is_open=false").body)
+    expect fields_of(closed.at("items"), ["id"]) == ["3", "2"]
+
+    unclear = max.get("/openings?is_open=maybe")
+    expect unclear.status() == 400 and unclear.text_at("field") == "is_open"
   })
 }
 

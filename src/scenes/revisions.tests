@@ -5,7 +5,8 @@ import server/scenarios { anonymous, day, move_clock }
 import server/test_db
 import ./clients {
   add_account, admin, applied, apply_to, column, delete_jobs, go_or_golang, golang_outcome,
-  new_opening, post_opening, ranking, revise, rows_of, set_up_go_opening, sign_up, unmatched_in,
+  new_opening, post_opening, ranking, revise, rows_of, set_up_go_opening, sign_up, try_out,
+  two_years_required, unmatched_in,
 }
 import ./saved_rows { revised_rows, row_versions, submissions }
 import ./server { start_and_wait, with_server }
@@ -109,6 +110,29 @@ test "a revision assesses a closed opening's saved histories again, and goes on 
     start_and_wait()
     expect last == (revised_rows(), row_versions())
     expect max.get("/openings/1/revisions").body == record.body
+  })
+}
+
+test "a revision that moves nobody may still change ranks, and is never repeated for its key" {
+  with_server(() => {
+    max = add_account("max", "manager")
+    _ = post_opening(max, two_years_required("go"))
+    _ = applied(1, "ann", [("2020-01", "2021-06", "Go"), ("2021-07", "2021-12", "Go Docker")])
+    _ = applied(1, "bo", [("2020-01", "2022-12", "Go")])
+    expect ranking(max, 1) == ["1 bo 0.00 36.00", "2 ann 0.00 24.00"]
+
+    criteria =
+      `{"required":[{"skill":"go","months":24}],"preferred":[{"skill":"docker","months":12}]}`
+    keyed = max.with_header("idempotency-key", "k")
+    expect try_out(max, 1, criteria).json_at("moves") == "[]"
+    expect revise(keyed, 1, 1, criteria).json_at("moves") == "[]"
+    expect ranking(max, 1) == ["1 ann 0.50 24.00", "2 bo 0.00 36.00"]
+
+    repeat = revise(keyed, 1, 1, criteria)
+    expect repeat.status() == 409 and repeat.text_at("code") == "stale_revision"
+
+    unchanged = revise(max, 1, 2, criteria)
+    expect unchanged.int_at("revision") == 3 and unchanged.json_at("moves") == "[]"
   })
 }
 
