@@ -72,24 +72,3 @@ fn without_dots_on_i(name: Str) -> Text {
 }
 
 fn is_sorted_before_dot(c: Char) -> Bool { unicode.nfd("{dot_above}{c}") == "{c}{dot_above}" }
-
-expect Skill.read(each("PostgreSQL", " postgresql\u{a0}"))
-  == Skill { name: "postgresql", key: "postgresql" }
-
-expect Skill.read("C") != Skill.read("C++")
-expect Skill.read(each("", " ", "a\tb", "x".repeat(61))) is none
-
-test "a skill reads back from what's saved" (typed: Text) {
-  if Skill.read(typed) is some(skill) { expect Skill.read(skill.text()) == skill }
-}
-
-// A name is read again each time that it's loaded, so one that changed then would stop matching. A
-// random text seldom has the few letters whose case or accents are odd.
-test "a skill reads back whatever its letter, alone or with an accent" {
-  for code in 0x20..0x2_0000 {
-    letter = Char.of(u32(code)) else continue
-    for accent in ["", "\u{301}", "\u{307}", "\u{30c}", "\u{345}"] {
-      if Skill.read("{letter}{accent}") is some(skill) { expect Skill.read(skill.text()) == skill }
-    }
-  }
-}

@@ -1,5 +1,10 @@
-// Which names are one skill. The proofs take that as given, so it's tested here.
+// Which names are one skill. The proofs take that as given, so it's tested here, with a section for
+// each rule.
 import ./samples { skill_named }
+
+// ## Kinds of characters
+// These lists are the tests' own. They mustn't come from the program's, or one slip would change
+// both.
 
 // The characters that Unicode lists under a property's name.
 fn chars_with(property: Str) -> List<Char> {
@@ -12,36 +17,18 @@ fn chars_with(property: Str) -> List<Char> {
   chars
 }
 
-test "a character that can't be seen never makes another skill" {
-  for hidden in chars_with("Default_Ignorable_Code_Point") {
-    for name in ["{hidden}Café 2", "Cafe{hidden}\u{301} 2", "Café {hidden} 2", "Café 2 {hidden}"] {
-      expect skill_named(name).key == "café 2"
-    }
-  }
+// What stands for a space. Those below U+0020 are left out, since no name has one inside it.
+fn blanks() -> List<Char> {
+  chars_with("White_Space").filter(c => c >= ' ') + ['\u{2800}']
 }
 
-test "nor does the kind or the number of the spaces between words" {
-  spaces = chars_with("Space_Separator")
-  for space in spaces {
-    expect skill_named("a{space}b").key == "a b"
-    for other in spaces {
-      expect skill_named("{other}a{space}{other}b{space}").key == "a b"
-    }
-  }
+// What can't be seen, and takes no room. One of the control characters is a blank instead.
+fn hidden() -> List<Char> {
+  controls = chars_with("Control").filter(c => c >= ' ' and c != '\u{85}')
+  chars_with("Default_Ignorable_Code_Point") + controls
 }
 
-// This asks the program what it can't see, so refusing names and matching them can't disagree.
-test "whatever is too invisible to be a name is ignored in one, or is a space" {
-  for code in 0x20..0xf_0000 {
-    c = Char.of(u32(code)) else continue
-    if Skill.read("{c}") is some(alone) and alone.is_visible() { continue }
-    expect skill_named("{c}Go{c}").key == "go"
-    expect skill_named("a {c}{c} b").key == "a b"
-
-    is_space = c.is_space() or c == '\u{2800}'
-    expect skill_named("a{c}b").key == if is_space { "a b" } else { "ab" }
-  }
-}
+fn unseen() -> Set<Char> { Set.of(blanks() + hidden()) }
 
 // Each character that stands for a plain one. The full-width forms are in the order of ASCII.
 fn plain_forms() -> Map<Char, Char> {
@@ -54,6 +41,77 @@ fn plain_forms() -> Map<Char, Char> {
 
   forms
 }
+
+// ## A name is read back as it was saved
+
+expect Skill.read(each("PostgreSQL", " postgresql\u{a0}"))
+  == Skill { name: "postgresql", key: "postgresql" }
+
+expect Skill.read(each("", " ", "a\tb", "x".repeat(61))) is none
+
+test "a skill reads back from what's saved" (typed: Text) {
+  if Skill.read(typed) is some(skill) { expect Skill.read(skill.text()) == skill }
+}
+
+// A name is read again each time that it's loaded, so one that changed then would stop matching. A
+// random text seldom has the few letters whose case or accents are odd.
+test "a skill reads back whatever its letter, alone or with an accent" {
+  for code in 0x20..0x2_0000 {
+    letter = Char.of(u32(code)) else continue
+    for accent in ["", "\u{301}", "\u{307}", "\u{30c}", "\u{345}"] {
+      if Skill.read("{letter}{accent}") is some(skill) { expect Skill.read(skill.text()) == skill }
+    }
+  }
+}
+
+// ## What can't be seen never makes another skill
+
+test "a hidden character is ignored, wherever it stands" {
+  for c in hidden() {
+    for name in [
+      "{c}Café 2{c}",
+      "{c}Café 2",
+      "Ca{c}fé 2",
+      "Cafe{c}\u{301} 2",
+      "Café {c} 2",
+      "Café {c}{c} 2",
+      "Café 2 {c}",
+    ] {
+      expect skill_named(name).key == "café 2"
+    }
+  }
+}
+
+test "blanks of any kind and number are one space between words, and nothing at an end" {
+  for blank in blanks() {
+    for name in ["a{blank}b", "a {blank}{blank} b", "{blank}A b{blank}"] {
+      expect skill_named(name).key == "a b"
+    }
+
+    for other in blanks() {
+      expect skill_named("{other}a{blank}{other}b{blank}").key == "a b"
+    }
+  }
+}
+
+// ## A name needs something visible
+
+test "a name is refused exactly if it has nothing but hidden characters and blanks" {
+  refused = unseen()
+  for code in 0x20..0xf_0000 {
+    c = Char.of(u32(code)) else continue
+    expect (Skill.read("{c}") is some(alone) and alone.is_visible()) == not refused.has(c)
+
+    skill = skill_named("\u{200b} {c}\u{200b}")
+    if refused.has(c) {
+      expect skill.check_visible("skill") fails _
+    } else {
+      expect skill.check_visible("skill") succeeds
+    }
+  }
+}
+
+// ## Some characters stand for a plain one
 
 expect skill_named(each("Objective-C", "Objective\u{2010}C", "Objective\u{2011}C")).key
   == "objective-c"
@@ -68,6 +126,8 @@ test "a curly apostrophe, an en dash or a full-width form is its plain one, wher
     }
   }
 }
+
+// ## Case never makes another skill
 
 // A name in upper and in lower case, by Unicode's usual rules and by Turkish ones. A Greek iota
 // below a letter becomes a capital after it, so Unicode has the accents put in order first.
@@ -91,19 +151,22 @@ test "case never makes another skill, whatever the letter, its accent or the lan
   }
 }
 
-test "whatever else can be seen still tells two skills apart" {
-  hidden = Set.of(chars_with("Default_Ignorable_Code_Point") + chars_with("White_Space"))
-  forms = plain_forms()
-  for code in 0x21..0x2_0000 {
-    seen = Char.of(u32(code)) else continue
-    if hidden.has(seen) or forms.has(seen) or code is 0x7f..=0x9f | 0x2800 { continue }
-    if seen is 'İ' | 'ı' { continue }
-    expect skill_named("c{seen}").key == SkillKey(unicode.name_key("c{seen}"))
-  }
-}
-
 expect skill_named(each("i", "I", "İ", "ı", "i\u{307}", "ı\u{307}", "İ\u{307}", "Ｉ\u{307}")).key
   == "i"
+
+// ## Everything else tells skills apart
+
+expect Skill.read("C") != Skill.read("C++")
+expect skill_named("a b") != skill_named(each("ab", "a-b"))
+
+test "whatever else can be seen still tells two skills apart" {
+  (ignored, forms) = (unseen(), plain_forms())
+  for code in 0x21..0x2_0000 {
+    c = Char.of(u32(code)) else continue
+    if ignored.has(c) or forms.has(c) or c is 'İ' | 'ı' { continue }
+    expect skill_named("c{c}").key == SkillKey(unicode.name_key("c{c}"))
+  }
+}
 
 // No other accent is dropped, and nor is a dot that's on an accent or on another letter.
 test "only the dot on an i itself is ignored" {
@@ -114,20 +177,5 @@ test "only the dot on an i itself is ignored" {
 
   for name in ["í\u{307}", "iż", "ȧi", "j\u{307}", "i \u{307}"] {
     expect skill_named(name).key == SkillKey(name)
-  }
-}
-
-expect skill_named("a b") != skill_named(each("ab", "a-b"))
-
-test "a name is refused exactly if it has nothing but invisible characters and blanks" {
-  unseen = Set.of(chars_with("Default_Ignorable_Code_Point") + chars_with("White_Space"))
-  for code in 0x20..0xf_0000 {
-    c = Char.of(u32(code)) else continue
-    skill = skill_named("\u{200b} {c}\u{200b}")
-    if unseen.has(c) or code is 0x7f..=0x9f | 0x2800 {
-      expect skill.check_visible("skill") fails _
-    } else {
-      expect skill.check_visible("skill") succeeds
-    }
   }
 }
