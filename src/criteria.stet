@@ -36,16 +36,26 @@ pub Criteria is Json { is_saved = true }
 //
 // Saved criteria aren't held to this. Two names that an earlier build told apart may be one skill
 // now, and their opening still has to load.
-pub type NewCriteria = Criteria
+type Unambiguous = Criteria
   where are_distinct(it.required.map(need => need.skill)), "can't require a skill twice",
     are_distinct(it.preferred.map(each => each.need.value.skill)), "can't prefer a skill twice",
     it.needs().all(need => are_distinct(need.names())), "can't give a skill the same name twice",
     it.needs().all(need => are_distinct(need.skills())), "can't relate a skill twice, or to itself"
 
-// This isn't a part of NewCriteria, since a `where` couldn't name the one skill at fault.
-pub fn Criteria.check_visible(self, field: Str) {
-  for at, need in @required { need.check_visible("{field}.required[{at}]") }
-  for at, each in @preferred { each.need.value.check_visible("{field}.preferred[{at}]") }
+// The `criteria` of a request. A handler can only get at them by `checked`, so none can skip that.
+pub type NewCriteria { sent: Unambiguous }
+
+pub NewCriteria is StandIn {
+  fn stand_in(self) -> Unambiguous { @sent }
+  fn from_stand_in(take value: Unambiguous) -> NewCriteria? { NewCriteria { sent: value } }
+}
+
+// Refuses a skill that has nothing visible in it. A `where` couldn't name the one at fault.
+pub fn NewCriteria.checked(self) -> Criteria {
+  for at, need in @sent.required { need.check_visible("criteria.required[{at}]") }
+  for at, each in @sent.preferred { each.need.value.check_visible("criteria.preferred[{at}]") }
+
+  @sent
 }
 
 fn Need.check_visible(self, field: Str) {

@@ -93,10 +93,10 @@ pub fn find(id: Int) -> Opening {
 data NewOpening is Json { title: Label, criteria: NewCriteria }
 
 fn post_opening(manager: Manager, edit tx: Tx, new: NewOpening) -> Created<Opening> {
-  new.criteria.check_visible("criteria")
+  wanted = new.criteria.checked()
   opening = row.required(tx.execute_one<Opening>("""
     insert into {access.own_openings(manager)} (title, as_of, criteria)
-    values ({new.title}, {history.this_month()}, {AsText(new.criteria)}) returning *
+    values ({new.title}, {history.this_month()}, {AsText(wanted)}) returning *
     """))
   tx.execute("""
     insert into {access.own_revisions(manager, opening.id.value)} (revision, criteria)

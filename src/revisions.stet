@@ -13,10 +13,10 @@ import ./applications { WorkHistory }
 import ./assessment { Assessment, Verdict, assess }
 import ./criteria { Criteria, NewCriteria }
 import ./history { Start }
-import ./label
 import ./openings { Opening }
 import ./outcome { Change, Outcome }
 import ./turns
+import ./visibility
 
 pub fn add_routes(edit router: http.Router<Text>) {
   router.read("GET /openings/:id/revisions", list_revisions)
@@ -56,13 +56,13 @@ data Trial is Json { criteria: NewCriteria }
 
 // A long snapshot isn't ended for being idle while a large history is assessed.
 fn try_criteria(reviewer: Reviewer, trial: Trial) -> Outcome {
-  trial.criteria.check_visible("criteria")
+  wanted = trial.criteria.checked()
   var changes = List<Change>()
   revision = db.long_snapshot(edit changes, (tx, found) => {
     opening = find_opening(reviewer, edit tx)
     for id in tx.all<Int>("select applicant_id from {access.applications_for(reviewer)}") {
       sent = find_row<Submission>(reviewer, edit tx, id)
-      found.push(sent.change_to(assess(sent.history.value.jobs, trial.criteria, opening.as_of)))
+      found.push(sent.change_to(assess(sent.history.value.jobs, wanted, opening.as_of)))
     }
 
     opening.revision
@@ -73,19 +73,28 @@ fn try_criteria(reviewer: Reviewer, trial: Trial) -> Outcome {
 
 // ## Revising
 
+// One with nothing visible counts as empty, so it's refused in the same words, as such a skill is.
 // Blank ones are on the record from before this was checked, so a saved reason is any Text.
 type Reason = Text
-  where it.char_count() <= 200 and it.chars.any(c => label.is_visible(c)),
+  where it.char_count() <= 200 and it.chars.any(c => visibility.is_visible(c)),
     "must be 1 to 200 characters"
 
 // `revision` is the one that it replaces.
-data Correction is Json { criteria: NewCriteria, reason: Reason, revision: Int }
+data NewRevision is Json { criteria: NewCriteria, reason: Reason, revision: Int }
+
+// The same, once its criteria have been checked.
+data Correction { criteria: Criteria, reason: Reason, revision: Int }
 
 // This is the one transaction that isn't serializable, since such a long one would lose to any
 // application that was sent meanwhile, each time that it was tried. It locks what it reads instead.
 // turns.stet has how other requests wait for it.
-fn post_revision(reviser: Reviser, correction: Correction) -> Outcome {
-  correction.criteria.check_visible("criteria")
+fn post_revision(reviser: Reviser, new: NewRevision) -> Outcome {
+  correction = Correction {
+    criteria: new.criteria.checked(),
+    reason: new.reason,
+    revision: new.revision,
+  }
+
   turns.in_line("revisions of opening {reviser.reviewer.opening_id}", () => {
     db.bulk_transaction(tx => revise(reviser, edit tx, correction))
   })

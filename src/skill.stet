@@ -1,6 +1,7 @@
 import error
 import unicode
 import ./label { Label }
+import ./visibility
 
 // The name is what's shown and saved, in lower case and with no space around it. Two skills are the
 // same if their keys are, so a name that's pasted from a document matches one that's typed.
@@ -9,8 +10,10 @@ pub type Skill { name: Text, pub readonly key: SkillKey }
 // What a skill is matched by. It's worked out from the name at each reading, and is never saved.
 pub type SkillKey = distinct Text
 
+const name_rule: Literal = "must be one line of 1 to 60 characters"
+
 pub Skill is Shown, FromText {
-  misfit = "must be one line of 1 to 60 characters"
+  misfit = name_rule
 
   fn text(self) -> Text { @name }
 
@@ -28,7 +31,9 @@ pub fn Skill.is_visible(self) -> Bool { @key != "" }
 // Refuses a newly sent skill that has nothing visible in it, in the same words as an empty one.
 // `read` can't, since an earlier build saved such skills, and they still have to load.
 pub fn Skill.check_visible(self, field: Str) {
-  _ = error.check_field(field, Str(@key).chars.first(), "must be one line of 1 to 60 characters")
+  if not @is_visible() {
+    fail error.with_field(error.bad_request("{name_rule}"), field)
+  }
 }
 
 // Drops what can't be seen, and has one plain space between words, plain hyphens and apostrophes,
@@ -36,7 +41,7 @@ pub fn Skill.check_visible(self, field: Str) {
 fn key_of(name: Str) -> Text {
   var typed = ""
   for c in name.chars {
-    if label.is_blank(c) {
+    if visibility.is_blank(c) {
       if not typed.ends_with(" ") { typed.push(' ') }
     } else if c is '\u{2010}' | '\u{2011}' | '\u{2013}' {
       typed.push('-')
@@ -46,7 +51,7 @@ fn key_of(name: Str) -> Text {
       typed.push(u8(Int(c) - 0xff01 + '!'))
     } else if c == 'ı' {
       typed.push('i')
-    } else if label.is_visible(c) {
+    } else if visibility.is_visible(c) {
       typed.push_char(c)
     }
   }
