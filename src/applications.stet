@@ -11,7 +11,7 @@ import server/verbs { Verbs }
 import ./access { Applicant }
 import ./assessment { Assessment, Verdict, assess }
 import ./history { Job }
-import ./openings { Opening }
+import ./openings
 import ./turns { BeingRevised }
 
 pub fn add_routes(edit router: http.Router<Text>) {
@@ -35,6 +35,14 @@ pub data Application is Json, Row {
   submitted_at: Moment,
   revision: Int,
   assessment: AsText<Assessment>,
+  history: AsText<WorkHistory>,
+}
+
+// What an applicant sent, without its assessment, which may be from another build's rules.
+pub data Submission is Row {
+  opening_id: Int,
+  applicant_id: Int,
+  submitted_at: Moment,
   history: AsText<WorkHistory>,
 }
 
@@ -80,7 +88,7 @@ fn show_again(call: Call) -> Response {
 // Applying again replaces the application with one from the work history as it is now.
 fn apply(applicant: Applicant, edit tx: Tx, id: Int) -> Response {
   if has_to_wait(applicant, edit tx, id) { fail BeingRevised { opening_id: id } }
-  opening = find_opening(edit tx, id)
+  opening = openings.find_in(edit tx, id)
   if not opening.is_open { fail error.conflict("the opening is closed", code: "closed") }
 
   history = current_history(applicant, edit tx)
@@ -109,12 +117,8 @@ fn has_applied(applicant: Applicant, edit tx: Tx, id: Int) -> Bool {
   tx.one<Int>("select opening_id from {applications} where opening_id = {id}") is not none
 }
 
-// main.stet has the rule that ties these three together, whichever route calls them. A proof can't
-// see what a statement does, so keep each to its one statement.
-
-fn find_opening(edit tx: Tx, id: Int) -> Opening {
-  error.found(tx.find<Opening>(access.openings(), id))
-}
+// main.stet has the rule that ties these two to `openings.find_in`, whichever route calls them. A
+// proof can't see what a statement does, so keep each to its one statement.
 
 fn current_history(applicant: Applicant, edit tx: Tx) -> WorkHistory {
   jobs = access.own_jobs(applicant)

@@ -16,17 +16,17 @@ import ./assessment { assess }
 import ./database
 import ./jobs
 import ./openings
-import ./reassessment
 import ./review
 import ./revisions
 import ./turns
 import ./unmatched
+import ./upgrade
 
 // Every application that's sent has the assessment that its history earns, under the criteria and
 // `as_of` of its own opening, and is marked with their revision. That opening was open, and the
 // history was the applicant's own, in the same transaction.
 claim before applications.save(_, _, opening_id, revision, history, assessed) inside db.change {
-  any applications.find_opening(_, id) returned opening {
+  any openings.find_in(_, id) returned opening {
     id == opening_id
       and opening.is_open
       and revision == opening.revision
@@ -44,9 +44,9 @@ claim never uses access.own_applications_to_change except [applications.save, ap
 
 // An upgrade replaces an assessment, whether or not its opening is open. The new one is
 // what the history that's saved with it earns, under the criteria and `as_of` of its own opening.
-claim before reassessment.save(sent, assessed) {
-  any reassessment.find_outdated(opening_id, _) returned found {
-    found == some(sent) and any reassessment.find_opening(id) returned opening {
+claim before upgrade.save(sent, assessed) {
+  any upgrade.find_outdated(opening_id, _) returned found {
+    found == some(sent) and any openings.find(id) returned opening {
       id == opening_id
         and assessed == assess(sent.history.value.jobs, opening.criteria.value, opening.as_of)
     }
@@ -54,18 +54,18 @@ claim before reassessment.save(sent, assessed) {
 }
 
 claim never uses access.outdated_applications except [
-  reassessment.list_outdated,
-  reassessment.find_outdated,
-  reassessment.save,
+  upgrade.list_outdated,
+  upgrade.find_outdated,
+  upgrade.save,
 ]
 
 // No request is answered until that's done.
-claim before http.serve { reassessment.bring_up_to_date returned _ }
+claim before http.serve { upgrade.bring_up_to_date returned _ }
 
 // The only other write is a revision's, to an application that it has read, before it's dated.
 // `revise` and `reassess` claim what the new assessment is.
 claim before revisions.save(_, _, _, sent, _) inside revisions.reassess {
-  revisions.find_submission returned sent
+  revisions.find_listed returned sent
 }
 
 claim before revisions.reassess inside revisions.revise { revisions.add_to_record never called }
@@ -138,7 +138,7 @@ fn main() {
   // handler has checked is still true when it commits. Only a revision relies on locks instead.
   var opened = db.open_from_settings(db.all_serializable())
   opened.migrate<database.Migrations>()
-  with Db = opened { reassessment.bring_up_to_date() }
+  with Db = opened { upgrade.bring_up_to_date() }
 
   // Up to four cores serve requests. They share what's created above, the database's connections
   // and the lines in turns.stet. Each has its own copy of anything that's created inside this call.

@@ -86,8 +86,13 @@ fn show_opening(user: SignedIn<Text>, id: Int) -> Counted {
   error.found(db.one<Counted>("select * from {counted_for(user)} where id = {id}"))
 }
 
-pub fn find(id: Int) -> Opening {
-  error.found(db.one<Opening>("select * from {access.openings()} where id = {id}"))
+// These two differ only in whether they're part of a transaction. main.stet's rules rely on them,
+// and a proof can't see what a statement does, so keep each to its one statement.
+
+pub fn find(id: Int) -> Opening { error.found(db.find<Opening>(access.openings(), id)) }
+
+pub fn find_in(edit tx: Tx, id: Int) -> Opening {
+  error.found(tx.find<Opening>(access.openings(), id))
 }
 
 data NewOpening is Json { title: Label, criteria: NewCriteria }

@@ -12,7 +12,7 @@ import ./access { Reviewer, Reviser }
 import ./applications { WorkHistory }
 import ./assessment { Assessment, Verdict, assess }
 import ./criteria { Criteria, NewCriteria }
-import ./history { Start }
+import ./history { Job, Start }
 import ./openings { Opening }
 import ./outcome { Change, Outcome }
 import ./turns
@@ -26,31 +26,35 @@ pub fn add_routes(edit router: http.Router<Text>) {
   })
 }
 
-// ## Trying a correction
+// ## A saved application
 
-data Submission is Row {
-  applicant_id: Int,
-  name: Text,
-  verdict: Verdict,
-  history: AsText<WorkHistory>,
+// An application with its applicant's name and present verdict, as a trial and a revision both load
+// it. The history stays as JSON until `jobs` is called, so that a revision can read it on a helper
+// thread.
+data Listed is Row { applicant_id: Int, name: Text, verdict: Verdict, history: Text }
+
+fn Listed.jobs(self) -> List<Job> {
+  history = json.decode_saved<WorkHistory>(@history) catch _ {
+    panic("a saved history can be read")
+  }
+
+  history.jobs
 }
 
-fn Submission.change_to(self, assessed: Assessment) -> Change {
+fn Listed.change_to(self, assessed: Assessment) -> Change {
   Change { applicant_id: @applicant_id, name: @name, from: @verdict, to: assessed.verdict }
 }
 
-fn find_opening(reviewer: Reviewer, edit tx: Tx) -> Opening {
-  error.found(tx.find<Opening>(access.openings(), reviewer.opening_id))
-}
-
 // They're loaded one at a time, since a history can be over 1 MB.
-fn find_row<R: Row + Owned>(reviewer: Reviewer, edit tx: Tx, applicant_id: Int) -> R {
-  row.required(tx.one<R>("""
+fn find_listed(reviewer: Reviewer, edit tx: Tx, applicant_id: Int) -> Listed {
+  row.required(tx.one<Listed>("""
     select applicant_id, name, verdict, history from {access.applications_for(reviewer)}
     join {access.applicants_for(reviewer)} on account.id = applicant_id
     where applicant_id = {applicant_id}
     """))
 }
+
+// ## Trying a correction
 
 data Trial is Json { criteria: NewCriteria }
 
@@ -59,10 +63,10 @@ fn try_criteria(reviewer: Reviewer, trial: Trial) -> Outcome {
   wanted = trial.criteria.checked()
   var changes = List<Change>()
   revision = db.long_snapshot(edit changes, (tx, found) => {
-    opening = find_opening(reviewer, edit tx)
+    opening = openings.find_in(edit tx, reviewer.opening_id)
     for id in tx.all<Int>("select applicant_id from {access.applications_for(reviewer)}") {
-      sent = find_row<Submission>(reviewer, edit tx, id)
-      found.push(sent.change_to(assess(sent.history.value.jobs, wanted, opening.as_of)))
+      sent = find_listed(reviewer, edit tx, id)
+      found.push(sent.change_to(assess(sent.jobs(), wanted, opening.as_of)))
     }
 
     opening.revision
@@ -143,13 +147,13 @@ fn reassess(
   as_of: Start,
 ) -> List<Change> {
   claim before save(_, _, marked, sent, assessed) {
-    marked == revision and assessed == assess(sent.history.value.jobs, wanted, as_of)
+    marked == revision and assessed == assess(sent.jobs(), wanted, as_of)
   }
 
   var changes = List<Change>()
   for id in lock_applications_before(reviser, edit tx, revision) {
-    sent = find_submission(reviser.reviewer, edit tx, id)
-    assessed = aside(() => assess(sent.history.value.jobs, wanted, as_of))
+    sent = find_listed(reviser.reviewer, edit tx, id)
+    assessed = aside(() => assess(sent.jobs(), wanted, as_of))
     save(reviser, edit tx, revision, sent, assessed)
     changes.push(sent.change_to(assessed))
   }
@@ -157,20 +161,11 @@ fn reassess(
   changes
 }
 
-// Reading the largest history can take most of a second, and so can assessing it. So that's done on
-// a helper thread, unless they're all busy, while this core serves other requests.
+// Reading the largest history can take most of a second, and so can assessing it. A revision must
+// hold up nobody else, so it does that on a helper thread, unless they're all busy, while this core
+// serves other requests. No such rule covers a trial, which saves the cost of handing each one
+// over.
 inline fn aside<R: Copy + Owned>(work: pure fn() -> R) -> R { cores.compute(work) else work() }
-
-data Unread is Row { name: Text, verdict: Verdict, history: Text }
-
-fn find_submission(reviewer: Reviewer, edit tx: Tx, applicant_id: Int) -> Submission {
-  Unread { name, verdict, history } = find_row<Unread>(reviewer, edit tx, applicant_id)
-  read = aside(() => json.decode_saved<WorkHistory>(history) catch _ {
-    panic("a saved history can be read")
-  })
-
-  Submission { applicant_id, name, verdict, history: AsText(read) }
-}
 
 // The claims above and in main.stet tie these together. A proof can't see what a statement does, so
 // keep each to its one statement.
@@ -202,7 +197,7 @@ fn lock_applications_before(reviser: Reviser, edit tx: Tx, revision: Int) -> Lis
   tx.all<Int>("select applicant_id from {rows} where revision < {revision} for update")
 }
 
-fn save(reviser: Reviser, edit tx: Tx, revision: Int, sent: Submission, assessed: Assessment) {
+fn save(reviser: Reviser, edit tx: Tx, revision: Int, sent: Listed, assessed: Assessment) {
   tx.must_change("""
     update {access.applications_to_revise(reviser)}
     set revision = {revision}, assessment = {assessed.stamped()}

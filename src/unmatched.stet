@@ -1,12 +1,12 @@
 // The route that shows which of its applicants' skills an opening's criteria miss.
-import json { AsText, Json }
+import json { Json }
 import sql { Row }
 import server/db { Page }
 import server/http
 import server/owned
 import server/verbs { Verbs }
 import ./access { Reviewer }
-import ./applications { WorkHistory }
+import ./applications { Submission, WorkHistory }
 import ./openings
 import ./skill { SkillKey }
 
@@ -18,14 +18,16 @@ pub fn add_routes(edit router: http.Router<Text>) {
 data Unmatched is Row { skill: Text, applicants: Int, negated: Int = 0 }
 Unmatched is Json { skip negated }
 
-data Sent is Row { history: AsText<WorkHistory> }
-
 // The database can't tell which names are one skill, so they're counted here, and it only makes the
 // page.
 fn list_unmatched(reviewer: Reviewer, paging: owned.Wanted<100>) -> Page<Unmatched> {
   named = openings.find(reviewer.opening_id).criteria.value.keys()
   var counts = Map<Text, Int>()
-  db.each_batch<Sent>("select history from {access.applications_for(reviewer)}", batch => {
+  submissions: sql.Statement<Submission> = """
+    select opening_id, applicant_id, submitted_at, history from {access.applications_for(reviewer)}
+    """
+
+  db.each_batch<Submission>(submissions, batch => {
     for sent in batch {
       for key in visible_keys(sent.history.value).difference(named) { counts.increment(Text(key)) }
     }

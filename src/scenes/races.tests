@@ -3,7 +3,7 @@ import tasks
 import server/db
 import server/scenarios { TestClient }
 import server/test_db
-import ../reassessment
+import ../upgrade
 import ./clients {
   add_account, add_job, applied, apply_to, column, counts_seen_by, go_or_golang, golang_outcome,
   job_json, new_opening, post_opening, ranking, revise, set_up_go_opening, sign_up, try_out,
@@ -179,7 +179,7 @@ test "a copy that's upgrading undoes no revision" {
     with db.Pool = db.new_pool(), db.Db = test_db.of_scene() {
       _ = simulate(only: [], () => tasks.map_index(2, i => match i {
         0 => expect revise(max, 1, 1, go_or_golang).status() == 200
-        else => reassessment.bring_up_to_date()
+        else => upgrade.bring_up_to_date()
       }))
     }
 

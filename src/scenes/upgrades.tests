@@ -5,7 +5,7 @@ import server/db
 import server/scenarios { TestClient, anonymous, checkpoint, kill, start, wait }
 import server/test_db
 import ../assessment
-import ../reassessment
+import ../upgrade
 import ./clients {
   add_job, applied, apply_to, column, counts_seen_by, go_sql_and_docker, job_json, new_opening,
   ranking, revise, two_years_required,
@@ -172,7 +172,7 @@ test "copies that upgrade together undo no withdrawal, and no application that's
       _ = simulate(only: [], () => tasks.map_index(4, i => match i {
         0 => expect apply_to(ann, 1).status() == 200
         1 => expect bo.delete("/openings/1/application").status() == 204
-        else => reassessment.bring_up_to_date()
+        else => upgrade.bring_up_to_date()
       }))
     }
 

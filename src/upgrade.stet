@@ -1,28 +1,19 @@
-// Brings the saved assessments up to this build's rules, as the server starts.
+// The upgrade, which brings the saved assessments up to this build's rules as the server starts.
 //
 // No transaction is held while one is worked out, since Postgres ends any that's idle for 3 s, and
 // the largest can take nearly that. Each is saved by itself, so a start that's cut short keeps what
 // it has done, and copies that start together skip what the other has.
-import error
-import json { AsText }
 import sql { Row }
 import server/db
 import ./access
-import ./applications { WorkHistory }
+import ./applications { Submission }
 import ./assessment { Assessment, assess }
-import ./openings { Opening }
-
-data Submission is Row {
-  opening_id: Int,
-  applicant_id: Int,
-  submitted_at: Moment,
-  history: AsText<WorkHistory>,
-}
+import ./openings
 
 pub fn bring_up_to_date() {
   for outdated in list_outdated() {
     Outdated { opening_id, applicant_ids } = outdated
-    opening = find_opening(opening_id)
+    opening = openings.find(opening_id)
     Log.line("opening {opening_id}: bringing assessments up to date, {applicant_ids.size} in all")
     for applicant_id in applicant_ids {
       sent = find_outdated(opening_id, applicant_id) else continue
@@ -40,10 +31,8 @@ fn list_outdated() -> List<Outdated> {
     """)
 }
 
-// main.stet has the rule that ties these three together. A proof can't see what a statement does,
-// so keep each to its one statement.
-
-fn find_opening(id: Int) -> Opening { error.found(db.find<Opening>(access.openings(), id)) }
+// main.stet has the rule that ties these two to `openings.find`. A proof can't see what a statement
+// does, so keep each to its one statement.
 
 fn find_outdated(opening_id: Int, applicant_id: Int) -> Submission? {
   db.one<Submission>("""
