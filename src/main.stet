@@ -18,7 +18,6 @@ import ./jobs
 import ./openings
 import ./review
 import ./revisions
-import ./turns
 import ./unmatched
 import ./upgrade
 
@@ -38,6 +37,11 @@ claim before applications.save(applicant, _, _, _, history, _) inside db.change 
   any applications.current_history(owner, _) returned found {
     identical(owner, applicant) and found == history
   }
+}
+
+// It has also asked whether a revision is in its way, so none is accepted while one is being dated.
+claim before applications.save(_, _, opening_id, _, _, _) inside db.change {
+  applications.has_to_wait(_, _, opening_id) returned false
 }
 
 claim never uses access.own_applications_to_change except [applications.save, applications.withdraw]
@@ -62,35 +66,12 @@ claim never uses access.outdated_applications except [
 // No request is answered until that's done.
 claim before http.serve { upgrade.bring_up_to_date returned _ }
 
-// The only other write is a revision's, to an application that it has read, before it's dated.
-// `revise` and `reassess` claim what the new assessment is.
-claim before revisions.save(_, _, _, sent, _) inside revisions.reassess {
-  revisions.find_listed returned sent
-}
-
-claim before revisions.reassess inside revisions.revise { revisions.add_to_record never called }
-
-// A revision is only dated once it has shut out new applications, which all ask whether it has.
-claim before revisions.add_to_record(reviser, _, _, _) inside revisions.revise {
-  turns.reach(_, reviser.reviewer.opening_id, :ending) returned _
-}
-
-claim before applications.save(_, _, opening_id, _, _, _) inside db.change {
-  applications.has_to_wait(_, _, opening_id) returned false
-}
-
-// The opening is given the criteria on the record, and only in place of the revision that the
-// manager named.
-claim before revisions.replace_criteria(_, _, revision, wanted) inside revisions.revise {
-  any revisions.lock_opening returned opening {
-    any revisions.add_to_record(_, _, recorded, correction) returned _ {
-      recorded == revision
-        and wanted == correction.criteria
-        and opening.revision == correction.revision
-        and revision == opening.revision + 1
-    }
-  }
-}
+// The only other write is a revision's. Its steps are only taken by `revisions.revise`, whose
+// claims say what each is given.
+claim never uses revisions.save except [revisions.reassess]
+claim never uses revisions.reassess except [revisions.revise]
+claim never uses revisions.add_to_record except [revisions.revise]
+claim never uses revisions.replace_criteria except [revisions.revise]
 
 claim never uses access.applications_to_revise except [
   revisions.lock_applications_before,

@@ -104,18 +104,43 @@ fn post_revision(reviser: Reviser, new: NewRevision) -> Outcome {
   })
 }
 
+// All that's proved of a revision's writes is claimed here. main.stet only says that nothing else
+// makes them.
 fn revise(reviser: Reviser, edit tx: Tx, correction: Correction) -> Outcome {
-  // Applications are assessed under the correction's criteria, and the `as_of` of the opening
-  // that's locked. That same correction goes on the record, as the revision that they're marked
-  // with.
-  claim before reassess(_, _, revision, wanted, as_of) {
-    revision == correction.revision + 1
-      and wanted == correction.criteria
-      and any lock_opening returned opening { as_of == opening.as_of }
+  // Each assessment that's saved is what the application's own history earns, under the
+  // correction's criteria and the `as_of` of the opening that's locked. It's marked with the next
+  // revision.
+  claim before save(_, _, marked, sent, assessed) {
+    last find_listed returned sent
+      and marked == correction.revision + 1
+      and any lock_opening returned opening {
+        assessed == assess(sent.jobs(), correction.criteria, opening.as_of)
+      }
   }
 
+  // That same correction goes on the record, as that revision.
   claim before add_to_record(_, _, revision, recorded) {
     revision == correction.revision + 1 and recorded == correction
+  }
+
+  // The record is only dated once new applications are shut out, and none is assessed after that.
+  claim before add_to_record(by, _, _, _) {
+    turns.reach(_, by.reviewer.opening_id, :ending) returned _
+  }
+
+  claim before reassess { add_to_record never called }
+
+  // The opening is given the criteria on the record, and only in place of the revision that the
+  // manager named.
+  claim before replace_criteria(_, _, revision, wanted) {
+    any lock_opening returned opening {
+      any add_to_record(_, _, number, recorded) returned _ {
+        number == revision
+          and wanted == recorded.criteria
+          and opening.revision == recorded.revision
+          and revision == opening.revision + 1
+      }
+    }
   }
 
   claim if succeeds { add_to_record returned _ and replace_criteria returned _ }
@@ -146,14 +171,10 @@ fn reassess(
   wanted: Criteria,
   as_of: Start,
 ) -> List<Change> {
-  claim before save(_, _, marked, sent, assessed) {
-    marked == revision and assessed == assess(sent.jobs(), wanted, as_of)
-  }
-
   var changes = List<Change>()
   for id in lock_applications_before(reviser, edit tx, revision) {
     sent = find_listed(reviser.reviewer, edit tx, id)
-    assessed = aside(() => assess(sent.jobs(), wanted, as_of))
+    assessed = assess_aside(sent, wanted, as_of)
     save(reviser, edit tx, revision, sent, assessed)
     changes.push(sent.change_to(assessed))
   }
@@ -165,10 +186,14 @@ fn reassess(
 // hold up nobody else, so it does that on a helper thread, unless they're all busy, while this core
 // serves other requests. No such rule covers a trial, which saves the cost of handing each one
 // over.
-inline fn aside<R: Copy + Owned>(work: pure fn() -> R) -> R { cores.compute(work) else work() }
+fn assess_aside(sent: Listed, wanted: Criteria, as_of: Start) -> Assessment {
+  claim result == assess(sent.jobs(), wanted, as_of)
 
-// The claims above and in main.stet tie these together. A proof can't see what a statement does, so
-// keep each to its one statement.
+  cores.compute(() => assess(sent.jobs(), wanted, as_of)) else assess(sent.jobs(), wanted, as_of)
+}
+
+// The claims of `revise` tie these together. A proof can't see what a statement does, so keep each
+// to its one statement.
 
 // This keeps out another revision, or a closing, but not an application.
 fn lock_opening(reviser: Reviser, edit tx: Tx) -> Opening {
