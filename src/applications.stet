@@ -12,16 +12,23 @@ import ./access { Applicant }
 import ./assessment { Assessment, Verdict, assess }
 import ./history { Job }
 import ./openings
-import ./turns { BeingRevised }
+import ./turns { Stage }
 
 pub fn add_routes(edit router: http.Router<Text>) {
   router.read("GET /applications", list_applications)
   router.query("GET /openings/:id/application", show_application)
-  turns.add_route<Applicant>(edit router, "PUT /openings/:id/application", put_application)
-  turns.add_route<Applicant>(
+  turns.add_change_shown_again<Applicant>(
+    edit router,
+    "PUT /openings/:id/application",
+    apply,
+    apply_waits_from,
+    show_again,
+  )
+  turns.add_change<Applicant>(
     edit router,
     "DELETE /openings/:id/application",
-    call => turns.change<Applicant>(call, withdraw),
+    withdraw,
+    withdraw_waits_from,
   )
 }
 
@@ -61,33 +68,13 @@ fn show_application(applicant: Applicant, edit tx: Tx, id: Int) -> Application {
   error.found(find_application(applicant, edit tx, id))
 }
 
-type Call = http.Call<http.SignedIn<Text>>
-
-// No reply is kept for an idempotency key, so a repeat is shown the application as it is now.
-fn put_application(call: Call) -> Response {
-  reply = turns.change<Applicant>(call, apply) catch error.Error { cause: :already_done, .. } {
-    return show_again(call)
-  }
-
-  // An earlier build kept the opening's id as the reply.
-  if reply.is_repeat { show_again(call) } else { reply }
-}
-
-fn show_again(call: Call) -> Response {
-  (applicant, id) = (turns.admit<Applicant>(call), call.inputs<turns.InPath>().id)
-  found = db.snapshot(tx => find_application(applicant, edit tx, id)) else fail error.from_cause(
-    409,
-    "this was done, and there's no longer anything to show for it",
-    :already_done,
-    code: "already_done",
-  )
-
-  http.json(200, json.encode(found)).as_repeat()
+// A repeat of an idempotency key is shown the application as it is now.
+fn show_again(applicant: Applicant, edit tx: Tx, id: Int) -> Response? {
+  http.json(200, json.encode(try find_application(applicant, edit tx, id)))
 }
 
 // Applying again replaces the application with one from the work history as it is now.
 fn apply(applicant: Applicant, edit tx: Tx, id: Int) -> Response {
-  if has_to_wait(applicant, edit tx, id) { fail BeingRevised { opening_id: id } }
   opening = openings.find_in(edit tx, id)
   if not opening.is_open { fail error.conflict("the opening is closed", code: "closed") }
 
@@ -106,10 +93,10 @@ fn apply(applicant: Applicant, edit tx: Tx, id: Int) -> Response {
 }
 
 // A revision has its opening's applications from the start, and only keeps out new ones at its end.
-fn has_to_wait(applicant: Applicant, edit tx: Tx, id: Int) -> Bool {
-  turns.has_reached(edit tx, id, :begun)
-    and tx.one<Bool>("select is_open from {access.openings()} where id = {id}") == true
-    and (has_applied(applicant, edit tx, id) or turns.has_reached(edit tx, id, :ending))
+// An application to a closed opening is refused at once.
+fn apply_waits_from(applicant: Applicant, edit tx: Tx, id: Int) -> Stage? {
+  if tx.one<Bool>("select is_open from {access.openings()} where id = {id}") != true { return none }
+  if has_applied(applicant, edit tx, id) { :begun } else { :ending }
 }
 
 fn has_applied(applicant: Applicant, edit tx: Tx, id: Int) -> Bool {
@@ -149,11 +136,12 @@ fn save(
 
 // This works even after the opening has closed.
 fn withdraw(applicant: Applicant, edit tx: Tx, id: Int) -> Response {
-  if turns.has_reached(edit tx, id, :begun) and has_applied(applicant, edit tx, id) {
-    fail BeingRevised { opening_id: id }
-  }
-
   applications = access.own_applications_to_change(applicant)
   tx.must_change("delete from {applications} where opening_id = {id}")
   http.empty(204)
+}
+
+// Someone with nothing to withdraw is refused at once.
+fn withdraw_waits_from(applicant: Applicant, edit tx: Tx, id: Int) -> Stage? {
+  if has_applied(applicant, edit tx, id) { :begun } else { none }
 }

@@ -18,6 +18,7 @@ import ./jobs
 import ./openings
 import ./review
 import ./revisions
+import ./turns
 import ./unmatched
 import ./upgrade
 
@@ -41,7 +42,10 @@ claim before applications.save(applicant, _, _, _, history, _) inside db.change 
 
 // It has also asked whether a revision is in its way, so none is accepted while one is being dated.
 claim before applications.save(_, _, opening_id, _, _, _) inside db.change {
-  applications.has_to_wait(_, _, opening_id) returned false
+  turns.has_reached(_, opening_id, :begun) returned false
+    or applications.apply_waits_from(_, _, opening_id) returned none
+    or (applications.apply_waits_from(_, _, opening_id) returned some(:ending)
+      and turns.has_reached(_, opening_id, :ending) returned false)
 }
 
 claim never uses access.own_applications_to_change except [applications.save, applications.withdraw]

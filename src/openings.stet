@@ -16,15 +16,16 @@ import ./criteria { Criteria, NewCriteria }
 import ./history { Start }
 import ./label { Label }
 import ./outcome { Counts }
-import ./turns
+import ./turns { Stage }
 
 pub fn add_routes(edit router: http.Router<Text>) {
   router.read("GET /openings", list_openings)
   router.read("GET /openings/:id", show_opening)
-  turns.add_route<Manager>(
+  turns.add_change<Manager>(
     edit router,
     "POST /openings/:id/close",
-    call => turns.change<Manager>(call, close_opening),
+    close_opening,
+    close_waits_from,
   )
   router.with(http.Options { max_body }, group => group.change("POST /openings", post_opening))
 }
@@ -112,12 +113,12 @@ fn post_opening(manager: Manager, edit tx: Tx, new: NewOpening) -> Created<Openi
 
 // Another manager's opening gets 404.
 fn close_opening(manager: Manager, edit tx: Tx, id: Int) -> http.Response {
-  own = access.own_openings(manager)
-  if turns.has_reached(edit tx, id, :begun)
-      and tx.one<Int>("select id from {own} where id = {id}") is not none {
-    fail turns.BeingRevised { opening_id: id }
-  }
-
-  tx.must_change("update {own} set is_open = false where id = {id}")
+  tx.must_change("update {access.own_openings(manager)} set is_open = false where id = {id}")
   http.empty(204)
+}
+
+// Another manager is refused at once.
+fn close_waits_from(manager: Manager, edit tx: Tx, id: Int) -> Stage? {
+  own = tx.one<Int>("select id from {access.own_openings(manager)} where id = {id}")
+  if own is none { none } else { :begun }
 }
