@@ -4,47 +4,13 @@
 # needs an idle machine. After `stet build`, run it from the project's top:
 #
 #     PROGRAM=tmp/main DATA=$(mktemp -d) kit/bin/with-database slow/waiting.py
-import json, os, subprocess, time, urllib.error, urllib.request
+import os, sys, time
 from concurrent.futures import ThreadPoolExecutor
 
-ADMIN = "the-admin-token-for-this-script"
-PORT = os.environ.get("PORT", "8080")
+sys.path.insert(0, os.path.join(os.path.dirname(__file__), "..", "test"))
+from harness import Refused, add_account, call, go, job, largest_criteria, largest_history, serving, sql
 
-
-def sql(statement):
-    subprocess.run(["psql", "-XAtq", "-v", "ON_ERROR_STOP=1", os.environ["DATABASE_URL"], "-c", statement], check=True)
-
-
-def call(token, method, path, body=None):
-    request = urllib.request.Request(
-        f"http://127.0.0.1:{PORT}{path}",
-        method=method,
-        data=None if body is None else json.dumps(body).encode(),
-        headers={"authorization": f"Bearer {token}", "content-type": "application/json"},
-    )
-    with urllib.request.urlopen(request, timeout=300) as reply:
-        return json.loads(reply.read() or "null")
-
-
-def wait_until_up():
-    for _ in range(300):
-        try:
-            return call(ADMIN, "GET", "/me")
-        except OSError:
-            time.sleep(0.1)
-    raise AssertionError("the server didn't start")
-
-
-def add_account(role):
-    return call(ADMIN, "POST", "/accounts", {"name": "sam", "role": role})
-
-
-def job(skills):
-    return {"employer": "Acme", "title": "Dev", "start": "2020-01", "end": "2022-12", "skills": skills}
-
-
-def go(months):
-    return {"required": [{"skill": "go", "months": months}]}
+THREE_YEARS_OF_GO = job("2020-01", "2022-12", ["go"])
 
 
 def apply(account):
@@ -53,25 +19,20 @@ def apply(account):
 
 def revise(revision, criteria):
     correction = {"criteria": criteria, "reason": "It's a senior post", "revision": revision}
-    return call(manager, "POST", "/openings/1/revisions", correction)
+    return call(manager, "POST", "/openings/1/revisions", correction, seconds=300)
 
 
 def with_three_years_of_go():
     account = add_account("applicant")
-    call(account["token"], "POST", "/jobs", job(["go"]))
+    call(account["token"], "POST", "/jobs", THREE_YEARS_OF_GO)
     return account
-
-
-# The slowest kind of name in full-size.py.
-def long_skill(n):
-    return "\U00016d6a" * 58 + "\u200b" + chr(0x20000 + n)
 
 
 # One applies, and the rest are copies.
 def with_the_largest_histories(count):
     first, *others = accounts = [add_account("applicant") for _ in range(count)]
-    for n in range(100):
-        call(first["token"], "POST", "/jobs", job([long_skill(50 * n + i) for i in range(50)]))
+    for held in largest_history():
+        call(first["token"], "POST", "/jobs", held)
     apply(first)
     copies = f"unnest(array{[account['id'] for account in others]}) as copy where applicant_id = {first['id']}"
     sql(f"""
@@ -94,7 +55,7 @@ def go_elsewhere():
         return reply
 
     di = timed("", "POST", "/applicants", {"name": "di"})["token"]
-    timed(di, "POST", "/jobs", job(["go"]))
+    timed(di, "POST", "/jobs", THREE_YEARS_OF_GO)
     timed(di, "PUT", "/openings/2/application")
     timed(recruiter, "GET", "/openings/2/qualified")
     return max(took)
@@ -113,8 +74,8 @@ def expect_no_wait_elsewhere_during(requests):
 def apply_or_time_out(account):
     try:
         return apply(account)["submitted_at"]
-    except urllib.error.HTTPError as e:
-        assert e.code == 503, e.code
+    except Refused as e:
+        assert e.status == 503, e
 
 
 def submitted_at(account):
@@ -137,23 +98,15 @@ def a_crowd_waits(crowd):
 
 
 def with_the_largest_criteria():
-    def need(n):
-        related = [{"skill": long_skill(8000 + 20 * n + i), "percent": 50} for i in range(20)]
-        also = [long_skill(6000 + 20 * n + i) for i in range(20)]
-        return {"skill": long_skill(5000 + n), "months": 24, "also": also, "related": related}
-
-    largest = {"required": [need(n) for n in range(30)], "preferred": [need(n) for n in range(30, 60)]}
     with ThreadPoolExecutor(1) as pool:
-        revision = pool.submit(revise, 2, largest)
+        revision = pool.submit(revise, 2, largest_criteria())
         expect_no_wait_elsewhere_during([revision])
     assert revision.result()["revision"] == 3
 
 
 # With several cores, a new connection would go to an idle one. One that's kept open, as a proxy's is,
 # may be on the revision's.
-server = subprocess.Popen([os.environ["PROGRAM"]], env={**os.environ, "ADMIN_TOKEN": ADMIN, "STET_CORES": "1"})
-try:
-    wait_until_up()
+with serving(STET_CORES="1"):
     manager, recruiter = add_account("manager")["token"], add_account("recruiter")["token"]
     for _ in range(2):
         call(manager, "POST", "/openings", {"title": "Go", "criteria": go(24)})
@@ -162,6 +115,3 @@ try:
         apply(account)
     a_crowd_waits(with_the_largest_histories(30) + ordinary)
     with_the_largest_criteria()
-finally:
-    server.terminate()
-    server.wait()

@@ -1,69 +1,26 @@
 #!/usr/bin/env python3
 # Runs the built server with hundreds of applicants at once, and compares its lists with plain models.
 # Then it tries the limit on sign-ups, and the largest work history and criteria that it allows.
-import json, os, random, subprocess, time, urllib.error, urllib.request
+import random
 from concurrent.futures import ThreadPoolExecutor
 from fractions import Fraction
 from math import floor
 
-ADMIN = "the-admin-token-for-this-script"
-
-
-def call(token, method, path, body=None):
-    request = urllib.request.Request(
-        os.environ["URL"] + path,
-        method=method,
-        data=None if body is None else json.dumps(body).encode(),
-        headers={"authorization": f"Bearer {token}", "content-type": "application/json"},
-    )
-    try:
-        with urllib.request.urlopen(request, timeout=60) as reply:
-            return json.loads(reply.read() or "null")
-    except urllib.error.HTTPError as e:
-        raise AssertionError(f"{method} {path}: {e.code} {e.read()[:300]}") from None
-
-
-def timed(token, method, path, body=None):
-    began = time.monotonic()
-    reply = call(token, method, path, body)
-    print(f"{method} {path}: {time.monotonic() - began:.3f} s")
-    return reply
-
-
-def wait_until_up():
-    for _ in range(300):
-        try:
-            return call(ADMIN, "GET", "/me")
-        except (OSError, AssertionError):
-            time.sleep(0.1)
-    raise AssertionError("the server didn't start")
-
-
-def add_account(name, role):
-    return call(ADMIN, "POST", "/accounts", {"name": name, "role": role})
-
-
-def whole_list(token, path, limit=100):
-    items, after = [], ""
-    while after is not None:
-        page = call(token, "GET", f"{path}?limit={limit}&after={after}")
-        items += page["items"]
-        after = page.get("next")
-    return items
+from harness import (
+    LETTERS, LONGEST_LABEL, Refused, add_account, call, go, job, largest_criteria, largest_history, month_text,
+    serving, timed, whole_list,
+)
 
 
 def hundreds_of_applicants(manager):
-    criteria = {"required": [{"skill": "go", "months": 40}]}
-    opening = call(manager, "POST", "/openings", {"title": "Go", "criteria": criteria})["id"]
+    opening = call(manager, "POST", "/openings", {"title": "Go", "criteria": go(40)})["id"]
 
     def apply(seed):
-        rng, account, worked = random.Random(seed), add_account(f"n{seed}", "applicant"), set()
+        rng, account, worked = random.Random(seed), add_account("applicant", f"n{seed}"), set()
         for _ in range(3):
             first = rng.randrange(2015 * 12, 2022 * 12)
             last = first + rng.randrange(30)
-            start, end = (f"{m // 12}-{m % 12 + 1:02}" for m in (first, last))
-            job = {"employer": "Acme", "title": "Dev", "start": start, "end": end, "skills": ["Go"]}
-            call(account["token"], "POST", "/jobs", job)
+            call(account["token"], "POST", "/jobs", job(month_text(first), month_text(last), ["Go"]))
             worked |= set(range(first, last + 1))
         call(account["token"], "PUT", f"/openings/{opening}/application")
         return account["id"], len(worked)
@@ -154,16 +111,14 @@ def ranking_by_preferred_skills(manager):
     def apply(account, seed):
         rng, token = random.Random(seed), account["token"]
         held = {skill: rng.choice(lengths) for skill, lengths in LENGTHS.items()}
-        for job in call(token, "GET", "/jobs")["items"]:
-            call(token, "DELETE", f"/jobs/{job['id']}")
+        for old in call(token, "GET", "/jobs")["items"]:
+            call(token, "DELETE", f"/jobs/{old['id']}")
         for skill in filter(held.get, held):
-            first = year * 12 + month - held[skill]
-            start = f"{first // 12}-{first % 12 + 1:02}"
-            call(token, "POST", "/jobs", {"employer": "Acme", "title": "Dev", "start": start, "skills": [skill]})
+            call(token, "POST", "/jobs", job(month_text(year * 12 + month - held[skill]), None, [skill]))
         call(token, "PUT", f"{path}/application")
         return account["id"], held
 
-    accounts = [add_account(f"n{n}", "applicant") for n in range(500)]
+    accounts = [add_account("applicant", f"n{n}") for n in range(500)]
     with ThreadPoolExecutor(16) as pool:
         histories = dict(pool.map(apply, accounts, range(500)))
         compare_lists(manager, path, histories)
@@ -185,8 +140,8 @@ def sign_up_limit():
     def sign_up(_):
         try:
             return call("", "POST", "/applicants", {"name": "ann"})["role"]
-        except AssertionError as e:
-            assert ": 429 " in str(e), e
+        except Refused as e:
+            assert e.status == 429, e
 
     with ThreadPoolExecutor(16) as pool:
         assert list(pool.map(sign_up, range(320))).count("applicant") == 300
@@ -197,44 +152,21 @@ def failing_reads(token, paths):
     for path in paths:
         try:
             call(token, "GET", path)
-        except AssertionError as e:
+        except Refused as e:
             failing.append(str(e))
     return failing
 
 
-# What a skill's name costs to read depends on its letters, so here's one of each kind.
-LETTERS = [
-    "\U00020000",  # four bytes, and nothing to normalize
-    "\u1fd7",  # has a case, and two accents
-    "\ud7a3",  # a Hangul syllable
-    "\U00016d6a",  # four bytes, and comes apart into three more of that size
-]
-
-
 def largest_inputs(manager, letter):
-    # The names are as long as they can be, and only differ at their ends. The zero-width space gives
-    # each a key that's not its name.
-    def skill(n):
-        return letter * 58 + "\u200b" + chr(0x20000 + n)
-
-    def need(n):
-        related = [{"skill": skill(6000 + 20 * n + i), "percent": 80 + i} for i in range(20)]
-        also = [skill(8000 + 20 * n + i) for i in range(20)]
-        return {"skill": skill(n), "months": 1200, "within_months": 1200, "also": also, "related": related}
-
-    label = "\U00020000" * 200
-    criteria = {"required": [need(n) for n in range(30)], "preferred": [need(n) for n in range(30, 60)]}
-    opening = timed(manager, "POST", "/openings", {"title": label, "criteria": criteria})
+    opening = timed(manager, "POST", "/openings", {"title": LONGEST_LABEL, "criteria": largest_criteria(letter)})
     path = f"/openings/{opening['id']}"
 
-    account = add_account(label, "applicant")
-    for n in range(100):
-        skills = [skill(100 + 50 * n + i) for i in range(49)] + [skill(6000 + 20 * (n % 60))]
-        job = {"employer": label, "title": label, "start": "1940-01", "skills": skills}
-        call(account["token"], "POST", "/jobs", job)
+    account = add_account("applicant", LONGEST_LABEL)
+    for held in largest_history(letter):
+        call(account["token"], "POST", "/jobs", held)
 
     application = timed(account["token"], "PUT", f"{path}/application")
-    others = [add_account(label, "applicant")["token"] for _ in range(99)]
+    others = [add_account("applicant", LONGEST_LABEL)["token"] for _ in range(99)]
     with ThreadPoolExecutor(4) as pool:
         list(pool.map(lambda token: call(token, "PUT", f"{path}/application"), others))
 
@@ -254,16 +186,10 @@ def largest_inputs(manager, letter):
     assert len(timed(manager, "GET", f"{path}/unqualified")["items"]) == 100
 
 
-env = {**os.environ, "ADMIN_TOKEN": ADMIN}
-server = subprocess.Popen([os.environ["PROGRAM"]], env=env)
-try:
-    wait_until_up()
-    manager = add_account("max", "manager")["token"]
+with serving():
+    manager = add_account("manager")["token"]
     hundreds_of_applicants(manager)
     ranking_by_preferred_skills(manager)
     sign_up_limit()
     for letter in LETTERS:
         largest_inputs(manager, letter)
-finally:
-    server.terminate()
-    server.wait()

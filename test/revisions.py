@@ -1,63 +1,27 @@
 #!/usr/bin/env python3
 # Tries and revises an opening of 3,000 applications on the built server: by itself, while people
 # apply and withdraw, with a kill partway, and with ten of the largest histories among them.
-import json, os, random, subprocess, threading, time, urllib.error, urllib.request
+import random, threading, time
 from collections import Counter
 from concurrent.futures import ThreadPoolExecutor
 from datetime import datetime
 
-ADMIN = "the-admin-token-for-this-script"
+from harness import (
+    Refused, add_account, call, go, job, kill_all, largest_criteria, largest_history, month_text, serving, start,
+    timed, whole_list,
+)
+
 VERDICTS = {"qualified": "qualified", "near_miss": "near-misses", "unqualified": "unqualified"}
 OTHER_SKILLS = [f"tool {n}" for n in range(200)]
 
 
-def call(token, method, path, body=None):
-    request = urllib.request.Request(
-        os.environ["URL"] + path,
-        method=method,
-        data=None if body is None else json.dumps(body).encode(),
-        headers={"authorization": f"Bearer {token}", "content-type": "application/json"},
-    )
-    with urllib.request.urlopen(request, timeout=300) as reply:
-        return json.loads(reply.read() or "null")
+def try_out(criteria, seconds):
+    return timed(manager, "POST", "/openings/1/trial", {"criteria": criteria}, seconds)
 
 
-def timed(seconds, method, path, body=None):
-    began = time.monotonic()
-    reply = call(manager, method, path, body)
-    took = time.monotonic() - began
-    print(f"{method} {path}: {took:.2f} s")
-    assert took < seconds
-    return reply
-
-
-def start():
-    started = subprocess.Popen([os.environ["PROGRAM"]], env={**os.environ, "ADMIN_TOKEN": ADMIN})
-    for _ in range(300):
-        try:
-            call(ADMIN, "GET", "/me")
-            return started
-        except OSError:
-            time.sleep(0.1)
-    started.kill()
-    raise AssertionError("the server didn't start")
-
-
-def whole_list(path):
-    items, after = [], ""
-    while after is not None:
-        page = call(manager, "GET", f"{path}?after={after}")
-        items += page["items"]
-        after = page.get("next")
-    return items
-
-
-def go(months, also=()):
-    return {"required": [{"skill": "go", "months": months, "also": list(also)}]}
-
-
-def correction(revision, criteria):
-    return {"criteria": criteria, "reason": "They wrote golang", "revision": revision}
+def revise(revision, criteria, seconds=60):
+    correction = {"criteria": criteria, "reason": "They wrote golang", "revision": revision}
+    return timed(manager, "POST", "/openings/1/revisions", correction, seconds)
 
 
 # ## A plain model
@@ -87,7 +51,7 @@ def outcome(revision, old, new):
 
 
 def expect_all_at(revision, criteria):
-    opening, record = call(manager, "GET", "/openings/1"), whole_list("/openings/1/revisions")
+    opening, record = call(manager, "GET", "/openings/1"), whole_list(manager, "/openings/1/revisions")
     assert opening["revision"] == len(record) == revision
     assert opening["criteria"] == record[-1]["criteria"]
     for item in record[1:]:
@@ -100,7 +64,7 @@ def expect_all_at(revision, criteria):
     listed = [
         (row["applicant_id"], name, row["required_months"] if name == "qualified" else needs - row["months_short"])
         for name, path in VERDICTS.items()
-        for row in whole_list(f"/openings/1/{path}")
+        for row in whole_list(manager, f"/openings/1/{path}")
     ]
     assert sorted(listed) == [(id, verdict(id, criteria), credit(id, criteria)) for id in sorted(histories)]
     assert opening["counts"] == {name: sum(on == name for _, on, _ in listed) for name in VERDICTS}
@@ -109,20 +73,16 @@ def expect_all_at(revision, criteria):
 # ## Applicants
 
 
-def add_job(account, first, length, skills):
-    start, end = (f"{month // 12}-{month % 12 + 1:02}" for month in (first, first + length - 1))
-    job = {"employer": "Acme", "title": "Dev", "start": start, "end": end, "skills": skills}
-    call(account["token"], "POST", "/jobs", job)
-    account["jobs"].append((range(first, first + length), skills))
-
-
 def add_ordinary_job(account, rng):
     skills = [rng.choice(["go", "golang", "rust"]), *rng.sample(OTHER_SKILLS, 7)]
-    add_job(account, rng.randrange(2010 * 12, 2022 * 12), rng.randint(1, 24), skills)
+    first = rng.randrange(2010 * 12, 2022 * 12)
+    months = range(first, first + rng.randint(1, 24))
+    call(account["token"], "POST", "/jobs", job(month_text(months[0]), month_text(months[-1]), skills))
+    account["jobs"].append((months, skills))
 
 
 def new_applicant():
-    return {**call(ADMIN, "POST", "/accounts", {"name": "ann", "role": "applicant"}), "jobs": []}
+    return {**add_account("applicant", "ann"), "jobs": []}
 
 
 def moment(text):
@@ -147,15 +107,12 @@ def apply_with_five_jobs(seed):
     return apply(account)
 
 
-# The slowest kind of name in full-size.py.
-def long_skill(n):
-    return "\U00016d6a" * 58 + "\u200b" + chr(0x20000 + n)
-
-
+# It lasts for 1,000 months.
 def apply_with_the_largest_history(_):
-    account = new_applicant()
-    for n in range(100):
-        add_job(account, 1940 * 12, 1000, [long_skill(50 * n + i) for i in range(50)])
+    account, months = new_applicant(), range(1940 * 12, 1940 * 12 + 1000)
+    for held in largest_history(end=month_text(months[-1])):
+        call(account["token"], "POST", "/jobs", held)
+        account["jobs"].append((months, held["skills"]))
     return apply(account)
 
 
@@ -165,14 +122,14 @@ def apply_with_the_largest_history(_):
 def ordinary_size():
     counts = Counter(skill for jobs in histories.values() for skill in {s for _, skills in jobs for s in skills})
     del counts["go"]
-    timed(10, "GET", "/openings/1/unmatched-skills")
-    assert [(row["skill"], row["applicants"]) for row in whole_list("/openings/1/unmatched-skills")] == sorted(
+    timed(manager, "GET", "/openings/1/unmatched-skills", seconds=10)
+    assert [(row["skill"], row["applicants"]) for row in whole_list(manager, "/openings/1/unmatched-skills")] == sorted(
         counts.items(), key=lambda each: (-each[1], each[0])
     )
 
     old, new = go(24), go(24, ["golang"])
-    assert timed(10, "POST", "/openings/1/trial", {"criteria": new}) == outcome(1, old, new)
-    assert timed(10, "POST", "/openings/1/revisions", correction(1, new)) == outcome(2, old, new)
+    assert try_out(new, seconds=10) == outcome(1, old, new)
+    assert revise(1, new, seconds=10) == outcome(2, old, new)
     expect_all_at(2, new)
 
 
@@ -187,7 +144,7 @@ def with_a_crowd(revision, criteria, accounts):
             del histories[account["id"]]
 
     with ThreadPoolExecutor(41) as pool:
-        revised = pool.submit(timed, 60, "POST", "/openings/1/revisions", correction(revision, criteria))
+        revised = pool.submit(revise, revision, criteria)
         list(pool.map(act, range(40), [accounts.pop() for _ in range(40)]))
     assert revised.result()["revision"] == revision + 1
     expect_all_at(revision + 1, criteria)
@@ -218,16 +175,16 @@ def race(revision, rivals, accounts):
         add_ordinary_job(account, rng)
         return account
 
-    def revise(criteria):
+    def revision_or_status(criteria):
         try:
-            return timed(60, "POST", "/openings/1/revisions", correction(revision, criteria))["revision"]
-        except urllib.error.HTTPError as e:
-            return e.code
+            return revise(revision, criteria)["revision"]
+        except Refused as e:
+            return e.status
 
     with ThreadPoolExecutor(8) as pool:
         workers = [pool.submit(keep_busy, worker) for worker in range(6)]
         try:
-            answers = list(pool.map(revise, rivals))
+            answers = list(pool.map(revision_or_status, rivals))
         finally:
             done.set()
         for worker in workers:
@@ -240,22 +197,16 @@ def race(revision, rivals, accounts):
 
 
 def with_the_largest_criteria(revision):
-    def need(n):
-        also = [long_skill(6000 + 20 * n + i) for i in range(19)] + [long_skill(50 * n)]
-        related = [{"skill": long_skill(8000 + 20 * n + i), "percent": 80 + i} for i in range(20)]
-        return {"skill": long_skill(5000 + n), "months": 1000, "within_months": 1200, "also": also, "related": related}
-
-    largest = {"required": [need(n) for n in range(30)], "preferred": [need(n) for n in range(30, 60)]}
-    tried = timed(300, "POST", "/openings/1/trial", {"criteria": largest})
+    largest = largest_criteria(months=1000, in_full=True)
+    tried = try_out(largest, seconds=300)
     assert tried["after"] == {"qualified": 10, "near_miss": 0, "unqualified": len(histories) - 10}
-    assert timed(300, "POST", "/openings/1/revisions", correction(revision, largest)) == {**tried, "revision": revision + 1}
-    assert len(timed(300, "GET", "/openings/1/unmatched-skills")["items"]) == 100
-    assert len(timed(300, "GET", "/openings/1/revisions")["items"]) == revision + 1
+    assert revise(revision, largest, seconds=300) == {**tried, "revision": revision + 1}
+    assert len(timed(manager, "GET", "/openings/1/unmatched-skills", seconds=300)["items"]) == 100
+    assert len(timed(manager, "GET", "/openings/1/revisions", seconds=300)["items"]) == revision + 1
 
 
-server = start()
-try:
-    manager = call(ADMIN, "POST", "/accounts", {"name": "max", "role": "manager"})["token"]
+with serving():
+    manager = add_account("manager")["token"]
     call(manager, "POST", "/openings", {"title": "Go", "criteria": go(24)})
     with ThreadPoolExecutor(8) as pool:
         accounts = list(pool.map(apply_with_five_jobs, range(3000)))
@@ -267,16 +218,12 @@ try:
         list(pool.map(apply_with_the_largest_history, range(10)))
 
         # The largest histories make it last for seconds, so this is partway.
-        cut_short = pool.submit(call, manager, "POST", "/openings/1/revisions", correction(4, go(12)))
+        cut_short = pool.submit(revise, 4, go(12))
         time.sleep(0.5)
-        server.kill()
-        server.wait()
+        kill_all()
         assert cut_short.exception()
 
-    server = start()
+    start()
     expect_all_at(4, standing)
     race(4, [go(18, ["golang"]), go(20, ["rust"])], accounts)
     with_the_largest_criteria(5)
-finally:
-    server.terminate()
-    server.wait()
