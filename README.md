@@ -1,28 +1,27 @@
 # Applicant experience screening
 
-An HTTP service on Postgres that works out months of experience per skill from dated work histories,
-and separates qualified applicants from those who narrowly fall short.
+This HTTP service gives one employer a consistent first reading of its job applications. It works out
+each applicant's months of experience in each skill from their dated work history. Then it ranks those
+who qualify, and lists separately those who narrowly fall short, with exactly what each one lacks.
 
-## Running it
-Build it with `stet build`. It needs Postgres 14 or later, and creates its own tables.
+Four kinds of people use it:
+- **Applicants** sign themselves up, enter their past jobs and apply. They see only their own assessments.
+- **Hiring managers** post openings, and say how many months of each skill those need. They read the
+  applications to their own openings, and can correct the criteria later.
+- **Recruiters** read the applications to every opening.
+- **Admins** add the staff's accounts, and replace lost tokens.
 
+## A first example
+You need Stet, Postgres 14 or later, and curl. Run these commands in bash, from the top of the project.
+The first ones build the server, which takes a few minutes, and start it on a new, empty database:
+
+    stet build
     export ADMIN_TOKEN=$(openssl rand -hex 16)
-    kit/bin/with-database tmp/main &
+    DATA=$(mktemp -d) kit/bin/with-database tmp/main &
+    curl -s --retry 30 --retry-delay 1 --retry-connrefused -o /dev/null 127.0.0.1:8080/healthz
 
-That starts it on a development database. For your own, set `DATABASE_URL` and run `tmp/main` alone.
-It listens on `HOST` and `PORT`, which are 127.0.0.1 and 8080 unless you set them. Behind a proxy, set
-`HOSTS` to its public names, and `STET_BEHIND_PROXY=https`. The server doesn't limit one account's
-requests, and leaves that to the proxy. Without one, an applicant with the largest history can slow
-everyone else.
-
-**To upgrade, stop all of the older copies first,** or they'd go on saving assessments by their own
-rules. Before it answers a request, the new build works out again each assessment that other rules
-made, from the history saved with it, even if its opening has closed. So verdicts and ranks may change,
-but what applicants submitted doesn't. New copies may start together, and a start that's cut short is
-finished by the next. Once this build has started on a database, one from before revisions won't,
-since it would overlook `also`.
-
-On an empty database, this posts an opening, applies to it, and shows the near miss:
+Next, the admin adds a manager, who posts an opening. Ann signs up, enters two jobs and applies, and
+the manager reads the near misses:
 
     call() { curl -s -H "Authorization: Bearer $1" "127.0.0.1:8080$2" "${@:3}"; echo; }
     token() { sed 's/.*"token":"\([^"]*\)".*/\1/'; }
@@ -48,15 +47,17 @@ Ann has 18 months of Go, and half credit for the 5 months of Rust that don't ove
       "months_needed":24,"within_months":240,"months_credited":20.50,"months_from_related":2.50,
       "months_too_old":0.00,"months_short":3.50}]}]}
 
+When you're done, `kill %1` stops the server and its database.
+
 ## How applicants are screened
 - **Months.** A job covers the calendar months from `start` to `end`, both included. One with no
-  `end` is still held. Skills are matched by name, ignoring case, invisible characters, and the kind
-  and number of spaces. A non-breaking hyphen or an en dash is a hyphen, a curly apostrophe is a
-  straight one, and a full-width form, as in "Ｃ＋＋", is its plain one. A name doesn't say its language,
-  so i, I, İ and ı all match, and **words that differ only by that dot are one skill,** as the Turkish
-  "kır" and "kir" are. The totals and the unmatched skills show a plain i. Other accents tell names
-  apart. So do letters of different alphabets, even if they look alike: "C++" with a Cyrillic С earns
-  nothing toward "C++".
+  `end` is still held.
+- **Names.** Skills are matched by name, ignoring case, invisible characters, and the kind and number
+  of spaces. A non-breaking hyphen or an en dash is a hyphen, a curly apostrophe is a straight one, and
+  a full-width form, as in "Ｃ＋＋", is its plain one. A name doesn't say its language, so i, I, İ and ı
+  all match, and **words that differ only by that dot are one skill,** as the Turkish "kır" and "kir"
+  are. Other accents tell names apart. So do letters of different alphabets, even if they look alike:
+  "C++" with a Cyrillic С earns nothing toward "C++".
 - **Credit.** A month earns 1 toward a skill if any job in it used that skill, or one of those in its
   `also`, such as "golang" for "go". Otherwise it earns the highest `percent` among the `related`
   skills that were used in it. Nothing is rounded, and findings keep the main name.
@@ -82,7 +83,8 @@ Every manager, recruiter and admin gets them, for every opening. **An applicant 
 since from those they could work out another applicant's verdict.
 
 ## Correcting the criteria
-A manager can see which skills the criteria miss, try a correction, and apply it to everyone:
+A manager can see which skills the criteria miss, try a correction, and apply it to everyone. This goes
+on from the first example:
 
     call $MANAGER /openings/1/unmatched-skills
 
@@ -113,14 +115,6 @@ opening to end.** After 30 seconds they get 503, having changed nothing, and hav
 first application only waits for the revision's last step, so one may be accepted while a closing waits.
 Those who wait hold up nobody else.
 
-## Limits
-- A skill's 60 characters are counted in its name as it's shown, where ß is ss. So 30 of ß fit, and 31
-  get 400.
-- Long trials may hold up other trials and the unmatched skills, even of other openings.
-- A few hundred of the largest histories may make an opening's unmatched skills answer 507.
-
-NOTES.md has the other sizes.
-
 ## Routes
 Send a token as `Authorization: Bearer …`. The wrong role gets 403, and someone else's record gets
 404. A list has its `items`, and a `next` to send as `?after=` if there are more than `?limit=` (at
@@ -136,7 +130,7 @@ most 100). A write may have an `idempotency-key` header, unless it makes a token
 | Applicant | `GET /experience` | Totals their months in each skill, up to this month |
 | Applicant | `PUT`, `GET`, `DELETE /openings/:id/application` | Applies, shows their assessment, or withdraws |
 | Applicant | `GET /applications` | Lists their verdicts |
-| Manager | `POST /openings`, `POST /openings/:id/close` | Posts an opening, or closes their own |
+| Manager | `POST /openings`, `POST /openings/:id/close` | Posts an opening, or closes their own for good |
 | The opening's manager | `POST /openings/:id/revisions` | Replaces its `criteria`, given a `reason` that isn't blank and the `revision` that's replaced |
 | Recruiter, or the opening's manager | `GET /openings/:id/qualified` | Ranks those who qualify |
 | The same | `GET /openings/:id/near-misses`, `…/unqualified` | Lists the others with their lacks, fewest months short first |
@@ -147,93 +141,75 @@ most 100). A write may have an `idempotency-key` header, unless it makes a token
 | Admin | `GET`, `POST /accounts` | Lists accounts, or adds one with a `name` and a `role`: `applicant`, `manager`, `recruiter` or `admin` |
 | Admin | `POST /accounts/:id/token` | Replaces a token that's lost, or that should stop working. Account 1 gets 409, since its token is `ADMIN_TOKEN`: change that, and restart every copy of the server |
 
-## What's proved, and what's tested
-**Proved,** for every work history and all criteria, of the code that makes an assessment:
-- A calendar month earns what its best job does, so it never counts twice. Listing more jobs never
-  lowers anyone's credit, and neither their order nor a repeated job changes it.
-- Every number that's shown for a required or a preferred skill is exact: the months credited, from
-  related skills, too old and short. All work up to `as_of` is either credited or shown as too old.
-- A month under a name in `also` counts as one under the main name does, and not as from a related skill.
-- An applicant qualifies exactly when every required skill has its months, and is a near miss exactly
-  when they don't qualify but every one has the stated share. Preferred skills never change a
-  verdict, and someone who never used a required skill, by any of its names, or a related one is
-  always unqualified.
-- The lacks are exactly the required skills that are short, and the total `months_short` is theirs.
-- `required_months` is exact. `preferred_score` is the exact worth of the preferred skills, rounded
-  down once, and no skill is worth more than its weight. Equal worth gets an equal score, and more
-  never gets a lower one.
-- Someone with at least as much credit as another in every skill never has a worse verdict, a lower
-  score or more months short.
-- The totals behind `GET /experience` have just the history's skills, each with its exact months.
+## Limits
+- A skill's 60 characters are counted in its name as it's shown, where ß is ss. So 30 of ß fit, and 31
+  get 400.
+- Long trials may hold up other trials and the unmatched skills, even of other openings.
+- A few hundred of the largest histories may make an opening's unmatched skills answer 507.
+- The server doesn't limit one account's requests, and leaves that to a proxy. Without one, an applicant
+  with the largest history can slow everyone else.
+- Each copy of the server counts sign-ups for itself, and a restart clears its count.
 
-**Proved** of the code that sums up a trial or a revision, given each applicant's verdict before and
-after: `before` and `after` are exact, and `moves` has just those whose verdict differs. Finding those
-verdicts is only tested, and so is listing each move once and in order.
+NOTES.md has the other sizes.
 
-**Proved** of every assessment that's saved, even by a route that's added later (the claims are in
-src/main.stet and src/revisions.stet):
-- Applying saves the assessment that the applicant's own history earns, under the opening's present
-  criteria and `as_of`. The opening was found open, and the history was read, in the same transaction.
-- An upgrade only replaces an assessment with the one that the application's saved history earns,
-  under its own opening's criteria and `as_of`. The server doesn't listen until the upgrade has ended.
-- A revision only replaces an assessment with the one that the saved history earns, under the criteria
-  that it then puts on the record and the opening's `as_of`.
+## Running it on your own database
+Set `DATABASE_URL` and `ADMIN_TOKEN`, and run `tmp/main` alone. It creates its own tables, and any number
+of copies can share them. `ADMIN_TOKEN` is the first admin's token, and needs at least 16 bytes. The
+server listens on `HOST` and `PORT`, which are 127.0.0.1 and 8080 unless you set them. Behind a proxy,
+set `HOSTS` to its public names, and `STET_BEHIND_PROXY=https`.
 
-**Proved** of the step in a revision that replaces the opening's criteria: it uses those that were put on
-the record, as the next revision, and only if the one that's named is the present one. No proof stops
-other code from changing criteria. The database checks such a change against the record (see below).
+**To upgrade, stop all of the older copies first,** or they'd go on saving assessments by their own
+rules. Before it answers a request, the new build works out again each assessment that other rules
+made, from the history saved with it, even if its opening has closed. So verdicts and ranks may change,
+but what applicants submitted doesn't. New copies may start together, and a start that's cut short is
+finished by the next. Once this build has started on a database, one from before revisions won't,
+since it would overlook `also`.
+
+## What's proved, and what's only tested
+`stet prove` checks the proofs, which hold for every history and all criteria. `stet test --scripts` runs
+the tests, which try particular cases. The numbers below are those of the rules in NOTES.md.
+
+1. **A month counts once.** This is proved: a month earns what its best job does.
+2. **Only the required skills decide who qualifies.** This is proved, and so is who is a near miss.
+3. **All recent work earns its stated credit, and nothing else does.** The months are proved exact, in
+   an assessment and in an applicant's totals. Which spellings are one skill is only tested, for every
+   cased letter and every invisible character.
+4. **A near miss is shown exactly what it lacks.** This is proved, with every number in each lack.
+5. **Applicants learn nothing of each other, or of a revision's reason.** This is only tested. Scenes are
+   played twice with one secret changed, and every route has to send other applicants the same bytes.
+   Nothing checks how long a reply takes, and account ids do show how many accounts there are.
+6. **Everyone is on one list, by the present criteria.** It's proved that applying, an upgrade and a
+   revision each save just the assessment that the history earns under the opening's criteria. The
+   database checks that each application has one verdict and is marked with its opening's present
+   revision, and that criteria only change to those on the record. The lists and counts are only
+   tested, against a plain model, and so is that no reply mixes two revisions.
+7. **Rank follows experience alone.** It's proved that `required_months` is exact, that
+   `preferred_score` is the exact sum rounded down once, and that more credit never lowers either.
+   Sorting by those two is only tested.
+8. **The same history gets the same assessment, in any build.** Beyond the proofs for rule 6, it's proved
+   that the server doesn't listen until the upgrade has ended. That an upgrade reaches every outdated
+   assessment is only tested.
+9. **Nothing changes what an applicant submitted.** This is only tested, with faults and races. The
+   compiler checks that a trial saves nothing.
+10. **A revision does what its trial showed, or nothing.** This is only tested, with faults, a kill and
+    rival revisions. It's proved that a revision only replaces the one that it names, and that the counts
+    in its reply or a trial's, and who is said to move, follow exactly from the verdicts that were found.
+11. **`as_of` and the record never change, and the record's times are true.** The database refuses any
+    such change. It's proved that a revision shuts out new applications before it's dated, and that
+    applying asks about that first. That the times then agree is only tested.
+12. **A revision holds up nobody else.** This is only tested, with up to 600 requests waiting.
+    slow/waiting.py times it on the built server, and has to be run by hand.
+
+Who may use each route is only tested, and so are tokens, idempotency keys, the unmatched skills and the
+limits. The database also checks that a closed opening stays closed.
 
 **Where the proofs stop:**
-- They don't see what a SQL statement does. It's only tested that statements read the right opening
-  and the right jobs, and store just what they're given.
-- They don't say that an upgrade or a revision reaches every application. That's tested, and the
-  database refuses a revision that misses one.
-- They cover the three ways that src/access.stet offers to change applications: an applicant's, the
-  upgrade's and a revision's. If a programmer adds another, it needs claims of its own.
-- They don't cover reading a request or writing its reply, and don't say that a request succeeds.
-- Which names are the same skill is only tested. That's done for every cased letter, by Turkish rules
-  as well as the usual ones, and for every invisible character.
-- An assessment is out of date if it wasn't saved with this build's `rules_version`, which a
-  programmer has to raise when the rules change. A test of a fixed sample of assessments and names
-  fails as a reminder, but only if the change shows in that sample.
-
-**Only tested:**
-- Privacy. Scenes are played twice, with a difference in one applicant's history and application.
-  Other applicants and a stranger then try every route, and must get the same bytes, refusals
-  included. Every route is also tried on another applicant's records. Nothing checks how long a reply
-  takes, and account ids do show how many accounts there are.
-- The lists, their order and their ranks, which are SQL. They're compared with a model after each
-  step as people apply, withdraw and apply again, and as the criteria are revised. On the built server
-  that's done for 500 applicants, with preferred scores and ties across pages.
-- That a revision does what its trial showed, and changes no history or `submitted_at`. That it's all
-  or nothing, with faults, a kill, a rival revision, and people applying and withdrawing. That a reply
-  which races it is from one revision, and that no applicant can tell its reason.
-- That `revised_at` falls between the applications accepted before a revision and those after it.
-- That nobody else is held up by those who wait for a revision, whatever they sent and even if there are
-  600 of them, and that they change nothing if they give up. slow/waiting.py, which the gate doesn't
-  run, times that on the built server, with the largest histories and criteria.
-- That an opening's `counts` are the sizes of its lists, and that no applicant is sent them. They aren't
-  saved, but counted by the statement that reads the opening. They're compared with the same model
-  after each step, and a page of 100 openings with 300 applications each has to come within a second.
-- The unmatched skills, with their counts and their order.
-- That what's in the database agrees, by working out each saved assessment again from its rows.
-- That an upgrade changes no history or `submitted_at`, brings back no withdrawn application, and
-  leaves alone what's up to date. It's tried with faults, with two copies, and beside new applications.
-- That a new skill or reason with nothing visible in it is refused, and that a saved one still loads.
-- Who may use each route, and that each account has just one token that works.
-- The order of jobs and of the totals by skill, and that those list each skill once.
-- Each size and range in NOTES.md, at its edge and one past it, and the limit on sign-ups.
-- Requests that race, lost replies and crashes, and the largest history and criteria.
-
-**Checked as it's built:** a statement can only reach a table through src/access.stet. Only applying,
-withdrawing, the upgrade and a revision can use its functions for changing applications. A trial saves
-nothing, and no statement changes an opening's `as_of`.
-
-**Checked at run time:**
-- By the database, whoever writes to it: an opening's criteria only change to those on its record for
-  the next revision, and each of its applications is marked with its present revision. No item of the
-  record is changed or deleted, `as_of` never changes, a closed opening stays closed, an applicant has
-  at most one application to an opening, with one verdict, and no token is stored for the first admin.
-- The ranges of dates, sizes and criteria, and that criteria repeat no skill, as they come in.
-- The limit on sign-ups. It's counted in memory, so each copy of the server has its own count, and a
-  restart clears it.
+- They don't see what a SQL statement does. It's only tested that each reads the right rows, stores just
+  what it's given, and takes the right locks.
+- They don't cover reading a request, reading saved JSON or writing a reply, and they don't say that a
+  request succeeds.
+- They cover the three ways that src/access.stet offers to change applications. If a programmer adds
+  another, it needs claims of its own.
+- An upgrade only knows that an assessment is outdated by its `rules_version`, which a programmer has to
+  raise when the rules change. A test of a fixed sample fails as a reminder, but only if the change
+  shows in that sample.
